@@ -1,0 +1,43 @@
+// These tests run the real main on a simulated machine.
+import server/scenarios { CommandResult, run_command, write_file }
+
+const orders = "kind,document,item,quantity\norder,PO-1,pen,10\n"
+const others = """
+  kind,document,item,quantity,order_ref
+  delivery,DN-1,pen,6,PO-1
+  invoice,INV-1,pen,10,PO-1
+  """
+
+fn with_tool(scene: fn()) {
+  files = [("orders.csv", orders), ("others.csv", others)]
+  scenarios.run(main, autostart: false, files: files.map(x => (x.0, x.1.bytes)), scene)
+}
+
+test "lines come from several files, or from standard input" with scenarios {
+  with_tool(() => {
+    expect run_command("orders.csv others.csv")
+      == CommandResult { stdout: "3 lines in 3 documents\n" }
+    expect run_command("", input: others) == CommandResult { stdout: "2 lines in 2 documents\n" }
+  })
+}
+
+test "input that can't be used is refused, with its place" with scenarios {
+  with_tool(() => {
+    write_file("bad.csv", "kind,document,item,quantity\norder,PO-1,,1\n")
+    expect run_command("bad.csv")
+      == CommandResult { exit_code: 1, stderr: "untangle: bad.csv:2: the item is empty\n" }
+    write_file("latin.csv", [0xe9])
+    expect run_command("latin.csv")
+      == CommandResult { exit_code: 1, stderr: "untangle: latin.csv: it isn't UTF-8 text\n" }
+    expect run_command("x")
+      == CommandResult { exit_code: 2, stderr: "untangle: \"x\": no such file or folder\n" }
+  })
+}
+
+test "a column that isn't known gets a warning" with scenarios {
+  with_tool(() => {
+    result = run_command("", input: "kind,document,item,quantity,PO\n")
+    expect result.exit_code == 0
+    expect result.stderr == "untangle: standard input: ignoring these columns: po\n"
+  })
+}

@@ -1,0 +1,90 @@
+// The orders, delivery notes and invoices, as the buyer supplied them.
+import time
+import unicode
+
+// The cases are in the order of the picture's columns.
+pub table Kind | noun: Str {
+  order        | "order"
+  delivery     | "delivery note"
+  invoice      | "invoice"
+}
+
+// The limit only keeps totals far from overflow.
+pub const max_quantity = 999_999_999_999
+
+pub type Quantity = Int where 0 <= it <= max_quantity
+
+// An order and an invoice may have the same number, and "po-1" is the same order as "PO-1".
+pub data DocumentKey { kind: Kind, folded_number: Text }
+
+pub fn DocumentKey.new(kind: Kind, number: Str) -> DocumentKey {
+  DocumentKey { kind, folded_number: unicode.name_key(number) }
+}
+
+// Names a document, or one line of it. The document may not have been supplied.
+pub data Reference { document: DocumentKey, line_number: Int?, as_written: Text }
+
+pub data Line {
+  document: DocumentKey,
+  number: Int,
+  item: Text,
+  description: Text,
+  quantity: Quantity,
+  references: List<Reference>,
+}
+
+pub fn Line.kind(self) -> Kind { @document.kind }
+
+// `lines` holds positions in the Paperwork's `lines`.
+pub data Document { kind: Kind, number: Text, date: time.Date?, lines: List<Size> }
+
+// One row of the input. A row with no line number is numbered by its place in its document.
+pub data Row {
+  kind: Kind,
+  document: Text,
+  date: time.Date? = none,
+  line_number: Int? = none,
+  item: Text,
+  description: Text = "",
+  quantity: Quantity,
+  references: List<Reference> = [],
+}
+
+pub type Clash = repeated_line(Int) | other_date(time.Date)
+
+// Everywhere else, a line or a document is known by its position in these lists.
+pub type Paperwork {
+  pub readonly documents: List<Document> = [],
+  pub readonly lines: List<Line> = [],
+  document_by_key: Map<DocumentKey, Size> = Map(),
+  line_by_number: Map<(DocumentKey, Int), Size> = Map(),
+}
+
+pub fn Paperwork.new() -> Paperwork { Paperwork {} }
+
+pub fn Paperwork.add(edit self, row: Row) {
+  key = DocumentKey(row.kind, row.document)
+  position = @document_by_key.get_or_insert(key, @documents.size)
+  if position == @documents.size {
+    @documents.push(Document { kind: row.kind, number: row.document, date: none, lines: [] })
+  }
+
+  edit document = @documents[position]
+  number = row.line_number else (document.lines.size + 1)
+  if @line_by_number.has((key, number)) { fail Clash.repeated_line(number) }
+  if row.date is some(date) {
+    if document.date is some(earlier) and earlier != date { fail Clash.other_date(earlier) }
+    document.date = date
+  }
+
+  document.lines.push(@lines.size)
+  @line_by_number[(key, number)] = @lines.size
+  @lines.push(Line {
+    document: key,
+    number,
+    item: row.item,
+    description: row.description,
+    quantity: row.quantity,
+    references: row.references,
+  })
+}

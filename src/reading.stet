@@ -1,0 +1,143 @@
+// Reads document lines from CSV. README.md describes the columns.
+import csv
+import time
+import unicode
+import ./paperwork { Clash, DocumentKey, Kind, Paperwork, Quantity, Reference, Row }
+
+// A mistake in the input, and the line of the file that it is on.
+pub data Mistake { file_line: Int, message: Text }
+
+const required_columns: List<Text> = ["kind", "document", "item", "quantity"]
+
+const optional_columns: List<Text> = [
+  "line", "date", "description", "order_ref", "delivery_ref", "invoice_ref",
+]
+
+// Adds the lines in `text`, and returns the names of the columns that it didn't know.
+pub fn read_into(edit papers: Paperwork, text: Str) -> List<Text> {
+  read_rows(edit papers, text) catch csv.ParseError(error) {
+    fail Mistake { file_line: error.line, message: "{error.kind.message()}" }
+  }
+}
+
+fn read_rows(edit papers: Paperwork, text: Str) -> List<Text> {
+  var reader = csv.named_reader(text, csv.guess_separator(text))
+  reader.rename_columns(name => tidy(name).lower_ascii().replace(" ", "_"))
+  for name in required_columns {
+    if not reader.names.has(name) {
+      fail Mistake { file_line: 1, message: "there's no {name} column" }
+    }
+  }
+
+  while reader.next() {
+    if reader.row.all(each => tidy(each).is_empty()) { continue }
+    row = read_row(reader)
+    papers.add(row) catch clash { fail mistake(reader, describe(clash, row)) }
+  }
+
+  reader.names.filter(
+    name => not (name.is_empty() or required_columns.has(name) or optional_columns.has(name))
+  )
+}
+
+fn describe(clash: Clash, row: Row) -> Text {
+  match clash {
+    :repeated_line(number) => "{row.kind.noun} {row.document} already has a line {number}"
+    :other_date(date) => "{row.kind.noun} {row.document} is already dated {date}"
+  }
+}
+
+fn read_row(reader: csv.Reader) -> Row {
+  kind = Kind.from_name(cell(reader, "kind").lower_ascii())
+    else fail unreadable(reader, "kind", "order, delivery or invoice")
+  quantity = parse_quantity(cell(reader, "quantity"))
+    else fail unreadable(reader, "quantity", "a whole number from 0 to {paperwork.max_quantity}")
+
+  Row {
+    kind,
+    document: required_cell(reader, "document"),
+    date: read_date(reader),
+    line_number: read_line_number(reader),
+    item: required_cell(reader, "item"),
+    description: cell(reader, "description"),
+    quantity,
+    references: read_references(reader, kind),
+  }
+}
+
+fn read_date(reader: csv.Reader) -> time.Date? {
+  text = cell(reader, "date")
+  if text.is_empty() { return none }
+  date = time.Date.read(text) else fail unreadable(reader, "date", "a date such as 2027-01-31")
+  date
+}
+
+fn read_line_number(reader: csv.Reader) -> Int? {
+  text = cell(reader, "line")
+  if text.is_empty() { return none }
+  number = parse_whole(text) else fail unreadable(reader, "line", "a whole number")
+  number
+}
+
+fn read_references(reader: csv.Reader, own_kind: Kind) -> List<Reference> {
+  var references = List<Reference>()
+  for kind in Kind.all {
+    for part in cell(reader, "{kind.name}_ref").replace(",", ";").split(';') {
+      if part.is_blank() { continue }
+      if kind == own_kind {
+        fail mistake(
+          reader,
+          "one {kind.noun} can't refer to another, so leave {kind.name}_ref empty",
+        )
+      }
+
+      references.push_unique(parse_reference(kind, part.trim()))
+    }
+  }
+
+  references
+}
+
+// Reads "PO-7" or "PO-7 line 2".
+fn parse_reference(kind: Kind, text: Str) -> Reference {
+  if text.cut_last(' ') is (rest, some(digits))
+      and rest.cut_last(' ') is (number, some(word))
+      and word.equals_no_case_ascii("line")
+      and parse_whole(digits) is some(line_number) {
+    return Reference { document: DocumentKey(kind, number), line_number, as_written: text }
+  }
+
+  Reference { document: DocumentKey(kind, text), line_number: none, as_written: text }
+}
+
+// Spreadsheets often write 12 as 12.00. But 12.000 is twelve thousand in much of the world, so it
+// isn't guessed at.
+fn parse_quantity(text: Str) -> Quantity? {
+  whole = text.strip_suffix(".00") else text.strip_suffix(".0") else text
+  Quantity.of(try parse_whole(whole))
+}
+
+fn parse_whole(text: Str) -> Int? { Int.of(try text.to_u64()) }
+
+// An optional column that isn't there reads as empty.
+fn cell(reader: csv.Reader, column: Str) -> Text { tidy(reader.get(column) else "") }
+
+fn required_cell(reader: csv.Reader, column: Str) -> Text {
+  text = cell(reader, column)
+  if text.is_empty() { fail mistake(reader, "the {column} is empty") }
+  text
+}
+
+// Removes differences that nobody can see, and characters that are unsafe to print.
+fn tidy(text: Str) -> Text {
+  words = unicode.split_where(text, c => c.is_space() or c.is_unsafe_to_print())
+  unicode.nfc(words.filter(word => not word.is_empty()).join(" "))
+}
+
+fn unreadable(reader: csv.Reader, column: Str, expected: Str) -> Mistake {
+  mistake(reader, "the {column} should be {expected}, not \"{cell(reader, column)}\"")
+}
+
+fn mistake(reader: csv.Reader, message: Str) -> Mistake {
+  Mistake { file_line: reader.line, message }
+}

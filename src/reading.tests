@@ -1,0 +1,78 @@
+fn read(text: Str) -> Paperwork {
+  var papers = Paperwork()
+  _ = read_into(edit papers, text)
+  papers
+}
+
+fn complaint(rows: Str) -> Text {
+  _ = read("kind,document,line,date,item,quantity,order_ref\n{rows}") catch e {
+    return "{e.file_line}: {e.message}"
+  }
+
+  "accepted"
+}
+
+test complaint {
+  "order,A,,,pen,0,"                    => "accepted"
+  "quote,A,,,pen,1,"                    => `2: the kind should be order, delivery or invoice, not "quote"`
+  "order, ,,,pen,1,"                    => "2: the document is empty"
+  "order,A,,,,1,"                       => "2: the item is empty"
+  "order,A,x,,pen,1,"                   => `2: the line should be a whole number, not "x"`
+  "order,A,,3/4/27,pen,1,"              => `2: the date should be a date such as 2027-01-31, not "3/4/27"`
+  "order,A,,,pen,-1,"                   => `2: the quantity should be a whole number from 0 to 999999999999, not "-1"`
+  "order,A,,,pen,1,B"                   => "2: one order can't refer to another, so leave order_ref empty"
+  "order,A,,,pen,1,\norder,a,1,,ink,1," => "3: order a already has a line 1"
+  "order,A,,2027-01-01,pen,1,\norder,A,,2027-01-02,ink,1," => "3: order A is already dated 2027-01-01"
+  "order,\"A"                           => "2: a quote isn't closed"
+}
+
+test parse_quantity {
+  "12"            => 12
+  "12.00"         => 12
+  "12.000"        => none
+  "12.5"          => none
+  "1,200"         => none
+  ""              => none
+  "999999999999"  => 999_999_999_999
+  "1000000000000" => none
+}
+
+expect read("kind,document,item\n") fails Mistake { message: "there's no quantity column", .. }
+expect read("") fails Mistake { message: "there's no kind column", .. }
+
+test "a document's rows are gathered wherever they are, and numbered in turn" {
+  papers = read("""
+    kind,document,item,quantity
+    order,7,pen,1
+    invoice,7,pen,2
+    ,,,
+    Order,7,ink,3
+    """)
+  expect papers.documents.map(document => document.lines) == [[0, 2], [1]]
+  expect papers.lines.map(line => line.number) == [1, 1, 2]
+}
+
+test "a cell can hold several references, to documents or to lines" {
+  papers =
+    read("kind,document,item,quantity,order_ref\ninvoice,I,pen,1,\"PO 1; po-2 Line 30, #4;\"")
+  expect papers.lines[0].references.map(each => (each.document.folded_number, each.line_number))
+    == [("po 1", none), ("po-2", 30), ("#4", none)]
+}
+
+test "a spreadsheet's export is read, and its other columns are reported" {
+  var papers = Paperwork()
+  text = "\u{feff}Kind;Document;Item;Quantity;Order ref;Price\r\ndelivery;D; a\u{a0} \u{1b}b ;2;A;1,5\r\n"
+  expect read_into(edit papers, text) == ["price"]
+  expect papers.lines[0].item == "a b" and papers.lines[0].references.size == 1
+}
+
+test "damaged input is read or refused, and never panics" (position: u16, new_byte: u8?) {
+  var input = copy """
+    kind,document,line,date,item,quantity,order_ref
+    delivery,D,1,2027-01-08,pen,2.00,"A line 1; B"
+    """.bytes
+  index = Int(position) % input.size
+  if new_byte is some(byte) { input[index] = byte } else { input.truncate(index) }
+  papers = read(input.utf8_lossy()) catch _ { return }
+  expect papers.lines.size <= 2
+}

@@ -23,7 +23,6 @@ test "what isn't linked hangs as a stub, on each side that faces a column" {
 }
 
 fn is_accepted(left: Size, right: Size, units: Quantity) -> Bool {
-  sim.allow_panics(1)
   _ = tasks.isolated(() => {
     var ledger = sample()
     ledger.add(Link { left, right, units, is_stated: true })
@@ -35,11 +34,12 @@ fn is_accepted(left: Size, right: Size, units: Quantity) -> Bool {
   true
 }
 
-test is_accepted {
-  0, 1, 2 => true
-  0, 1, 3 => false  // The delivery has only two units left.
-  0, 1, 0 => false
-  1, 3, 1 => false  // These are different items.
-  0, 2, 1 => false  // This skips a column.
-  1, 0, 1 => false
+test "a link that would break a rule stops the program" {
+  sim.allow_panics(5)
+  expect is_accepted(0, 1, 2)
+  expect not is_accepted(0, 1, 3)  // The delivery has only two units left.
+  expect not is_accepted(0, 1, 0)
+  expect not is_accepted(1, 3, 1)  // These are different items.
+  expect not is_accepted(0, 2, 1)  // This skips a column.
+  expect not is_accepted(1, 0, 1)
 }

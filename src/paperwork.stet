@@ -88,3 +88,8 @@ pub fn Paperwork.add(edit self, row: Row) {
     references: row.references,
   })
 }
+
+// Returns the position of the document that a line is on.
+pub fn Paperwork.document_of(self, line: Size) -> Size {
+  @document_by_key.get(@lines[line].document) else panic("every line was added to a document")
+}

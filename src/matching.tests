@@ -1,0 +1,112 @@
+import ./samples { papers_of }
+
+// Lists the links, with = for stated and ~ for inferred, and then the stubs.
+fn outcome(rows: Str) -> Text {
+  papers = papers_of(rows)
+  result = to_ledger(papers, find_lots(papers))
+  names = List.filled_by(papers.lines.size, line => {
+    document = papers.documents[papers.document_of(line)]
+    if document.lines.size > 1 {
+      "{document.number}/{papers.lines[line].number}"
+    } else {
+      document.number
+    }
+  })
+
+  var parts = result.links.sorted_by(link => (link.left, link.right)).map(link => {
+    mark = if link.is_stated { "=" } else { "~" }
+    "{names[link.left]} {mark}{link.units}{mark} {names[link.right]}"
+  })
+
+  for line, name in names {
+    for stub in result.stubs(line) { parts.push("{name}: {stub.label()}") }
+  }
+
+  parts.join("; ")
+}
+
+test "partial deliveries and a combined invoice" {
+  expect outcome("""
+    order,A,pen,10
+    order,B,ink,2
+    delivery,D,pen,4,A
+    delivery,E,pen,3,a
+    delivery,E,ink,2
+    invoice,I,pen,10,A
+    invoice,I,ink,2,,E
+    """)
+    == "A =4= D; A =3= E/1; B ~2~ E/2; D =4= I/1; E/1 =3= I/1; E/2 =2= I/2; "
+      + "A: 3 not delivered; I/1: 3 billed, never arrived"
+}
+
+test "a reference doesn't join different items" {
+  expect outcome("order,A,pen,1\ndelivery,D,Pen,1,A\ninvoice,I,ink,1,A,D")
+    == "A: 1 not delivered; D: 1 not ordered; D: 1 not billed; I: 1 billed, never arrived"
+}
+
+test "a reference beats an earlier line whose quantity is equal" {
+  expect outcome("order,A,pen,5\ndelivery,D,pen,5\ndelivery,E,pen,4,A")
+    == "A ~1~ D; A =4= E; D: 4 not ordered; D: 5 not billed; E: 4 not billed"
+}
+
+test "a reference to several documents leaves room for a reference to one" {
+  expect outcome("""
+    order,A,pen,5
+    order,B,pen,5
+    delivery,D,pen,5,A;B
+    delivery,E,pen,5,A
+    invoice,I,pen,5,A
+    invoice,J,pen,5,B
+    """)
+    == "A =5= E; B =5= D; D =5= J; E =5= I"
+}
+
+test "a reference can name one line" {
+  expect outcome("order,A,pen,5\norder,A,pen,5\ndelivery,D,pen,5,A line 2\ninvoice,I,pen,5")
+    == "A/2 =5= D; D ~5~ I; A/1: 5 not delivered"
+}
+
+test "a second bill for an order isn't excused by goods for another" {
+  expect outcome("""
+    order,A,pen,5
+    order,B,pen,5
+    delivery,D,pen,5,A
+    delivery,E,pen,5
+    invoice,I,pen,5,A
+    invoice,J,pen,5,A
+    """)
+    == "A =5= D; B ~5~ E; D =5= I; E: 5 not billed; J: 5 billed, never arrived"
+}
+
+test "an invoice shows which order an unmarked delivery was for" {
+  rows = "order,A,pen,5\norder,B,pen,5\ndelivery,D,pen,5\ninvoice,I,pen,5,B"
+  expect outcome(rows) == "B ~5~ D; D ~5~ I; A: 5 not delivered"
+  expect outcome("{rows},D") == "B =5= D; D =5= I; A: 5 not delivered"
+}
+
+test "nothing is guessed in place of a document that wasn't supplied" {
+  expect outcome("order,A,pen,5\ndelivery,D,pen,5,A\ninvoice,I,pen,5,A,X")
+    == "A =5= D; D: 5 not billed; I: 5 billed, never arrived"
+  expect outcome("order,A,pen,5\ndelivery,D,pen,5\ninvoice,I,pen,5,X,D")
+    == "D =5= I; A: 5 not delivered; D: 5 not ordered"
+}
+
+test "a surplus that was billed did arrive" {
+  expect outcome("order,A,pen,5\ndelivery,D,pen,7,A\ninvoice,I,pen,7,A")
+    == "A =5= D; D =7= I; D: 2 not ordered"
+}
+
+test "a delivery note can name its invoice" {
+  expect outcome("delivery,D,pen,5,,,J\ninvoice,I,pen,5\ninvoice,J,pen,5")
+    == "D =5= J; D: 5 not ordered; I: 5 billed, never arrived"
+}
+
+test "a guess prefers a date in sequence, then an equal quantity, then the oldest" {
+  orders = "order,A,pen,9,,,,2027-01-20\norder,B,pen,9,,,,2027-01-10\norder,C,pen,5,,,,2027-03-15"
+  expect outcome("{orders}\ndelivery,D,pen,5,,,,2027-02-28").starts_with("B ~5~ D; A:")
+  expect outcome("{orders}\ndelivery,D,pen,5,,,,2027-03-01").starts_with("C ~5~ D; A:")
+  expect outcome("{orders}\ndelivery,D,pen,5,,,,9999-12-31").starts_with("C ~5~ D; A:")
+}
+
+expect outcome("") == ""
+expect outcome("order,A,pen,0\ndelivery,D,pen,0,A\ninvoice,I,pen,0") == ""

@@ -3,7 +3,7 @@ import time
 import ./allocation { Score }
 import ./ledger { Ledger, Link, Side }
 import ./paperwork { Line, Paperwork }
-import ./references { relation, relation_by_orders }
+import ./references { Relation, relation, relation_by_orders }
 
 // An invoice is often dated before its goods arrive, and an order is sometimes raised afterward.
 const days_of_grace = 14
@@ -20,10 +20,6 @@ fn Chain.partner(self, side: Side) -> Size? {
 fn Chain.with_partner(self, side: Side, partner: Size?) -> Chain {
   if side == :left { Chain { ..self, order: partner } } else { Chain { ..self, invoice: partner } }
 }
-
-// Why a delivery line and its partner are joined. They are `indirect` if the references tie both
-// to the same third document.
-type Basis = direct | indirect | inferred
 
 // `days` has the date of each line's document, counted from 1970.
 type Matcher { lines: [Line], days: List<Int?> }
@@ -101,14 +97,13 @@ fn Matcher.score(self, before: Chain, side: Side, partner: Size) -> Score<6>? {
   if relation(@lines[chain.delivery], @lines[partner]) == :ruled_out { return none }
   if not @is_consistent(chain) and not @has_only_trial_invoice(chain, side) { return none }
 
-  basis = @basis(chain, side, partner)
   (left, right) = ends(chain.delivery, side, partner)
   Score {
     goals: [
-      point_if(basis == :direct),
-      point_if(basis == :indirect),
+      point_if(@is_named(left, right)),
+      point_if(@is_tied(chain, side, partner)),
       1,  // Any match is better than a stub.
-      @agreement(chain),
+      points_for(@order_to_invoice(chain)),
       point_if(@is_in_sequence(left, right)),
       point_if(@lines[left].quantity == @lines[right].quantity),
     ],
@@ -119,6 +114,12 @@ fn point_if(is_met: Bool) -> Int {
   if is_met { 1 } else { 0 }
 }
 
+table points_for(agreement: Relation) -> Int {
+  :named     => 1
+  :open      => 0
+  :ruled_out => -1
+}
+
 fn ends(delivery: Size, side: Side, partner: Size) -> (Size, Size) {
   if side == :left { (partner, delivery) } else { (delivery, partner) }
 }
@@ -127,13 +128,16 @@ fn ends(delivery: Size, side: Side, partner: Size) -> (Size, Size) {
 // link is stated, so that the papers contradict each other and no guess is to blame.
 fn Matcher.is_consistent(self, chain: Chain) -> Bool {
   invoice = chain.invoice else return true
-  is_billed_by_name = @is_named(chain.delivery, invoice)
-  order = chain.order
-    else return is_billed_by_name
-      or relation_by_orders(@lines[chain.delivery], @lines[invoice]) != :ruled_out
+  is_order_guessed = chain.order is some(order) and not @is_named(order, chain.delivery)
+  @order_to_invoice(chain) != :ruled_out
+    or (@is_named(chain.delivery, invoice) and not is_order_guessed)
+}
 
-  relation(@lines[order], @lines[invoice]) != :ruled_out
-    or (is_billed_by_name and @is_named(order, chain.delivery))
+// If the units have no order line, this goes by the orders that their delivery line refers to.
+fn Matcher.order_to_invoice(self, chain: Chain) -> Relation {
+  invoice = chain.invoice else return :open
+  order = chain.order else return relation_by_orders(@lines[chain.delivery], @lines[invoice])
+  relation(@lines[order], @lines[invoice])
 }
 
 // While orders are chosen, an invoice that the trial merely picked is a hint, and forbids nothing.
@@ -141,29 +145,17 @@ fn Matcher.has_only_trial_invoice(self, chain: Chain, side: Side) -> Bool {
   side == :left and chain.invoice is some(invoice) and not @is_named(chain.delivery, invoice)
 }
 
-fn Matcher.basis(self, chain: Chain, side: Side, partner: Size) -> Basis {
-  if @is_named(chain.delivery, partner) { return :direct }
+// Whether the references tie the delivery line and its partner to the same third document.
+fn Matcher.is_tied(self, chain: Chain, side: Side, partner: Size) -> Bool {
   third = if side == :left { chain.invoice } else { chain.order }
-  is_tied = if third is some(line) {
+  if third is some(line) {
     @is_named(line, chain.delivery) and @is_named(line, partner)
   } else {
     relation_by_orders(@lines[chain.delivery], @lines[partner]) == :named
   }
-
-  if is_tied { :indirect } else { :inferred }
 }
 
 fn Matcher.is_named(self, a: Size, b: Size) -> Bool { relation(@lines[a], @lines[b]) == :named }
-
-// Says how well the chain's order suits its invoice.
-fn Matcher.agreement(self, chain: Chain) -> Int {
-  (some(order), some(invoice)) = (chain.order, chain.invoice) else return 0
-  match relation(@lines[order], @lines[invoice]) {
-    :named => 1
-    :open => 0
-    :ruled_out => -1
-  }
-}
 
 fn Matcher.is_in_sequence(self, left: Size, right: Size) -> Bool {
   (some(first), some(second)) = (@days[left], @days[right]) else return true
@@ -178,7 +170,7 @@ pub fn to_ledger(papers: Paperwork, lots: [Lot]) -> Ledger {
     for side in Side.all {
       partner = lot.chain.partner(side) else continue
       (left, right) = ends(lot.chain.delivery, side, partner)
-      is_stated = matcher.basis(lot.chain, side, partner) != :inferred
+      is_stated = matcher.is_named(left, right) or matcher.is_tied(lot.chain, side, partner)
       totals.get_or_insert((left, right, is_stated), 0) += lot.units
     }
   }

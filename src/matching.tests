@@ -84,6 +84,18 @@ test "an invoice shows which order an unmarked delivery was for" {
   expect outcome("{rows},D") == "B =5= D; D =5= I; A: 5 not delivered"
 }
 
+test "an invoice that names a delivery note takes the line that came for its order" {
+  expect outcome("""
+    order,A,pen,7
+    order,B,pen,7
+    delivery,D,pen,7
+    delivery,D,pen,7,B
+    invoice,I,pen,7
+    invoice,J,pen,7,B,D
+    """)
+    == "A ~7~ D/1; B =7= D/2; D/1 ~7~ I; D/2 =7= J"
+}
+
 test "nothing is guessed in place of a document that wasn't supplied" {
   expect outcome("order,A,pen,5\ndelivery,D,pen,5,A\ninvoice,I,pen,5,A,X")
     == "A =5= D; D: 5 not billed; I: 5 billed, never arrived"

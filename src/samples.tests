@@ -1,5 +1,6 @@
 // Paperwork for the tests of several modules.
-import ./paperwork { Paperwork }
+import random
+import ./paperwork { Kind, Paperwork }
 import ./reading
 
 pub fn papers_of(rows: Str) -> Paperwork {
@@ -8,4 +9,29 @@ pub fn papers_of(rows: Str) -> Paperwork {
     + rows.lines().map(row => "{row}{",".repeat(7 - row.count(","))}\n").join("")
   _ = reading.read_into(edit papers, text) catch e { panic("a bad sample: {e.message}") }
   papers
+}
+
+// A few documents whose references are arbitrary, so that they often clash or name what isn't
+// there.
+pub fn messy_papers(edit rng: random.Rng) -> Paperwork {
+  var rows = ""
+  document_count = 2 + rng.below(4)
+  for _ in 0..rng.below(16) {
+    kind = Kind.all[rng.below(3)]
+    number = rng.below(document_count)
+    rows.add("{kind.name},{kind.name}{number},item{rng.below(2)},{rng.below(5)}")
+    for other in Kind.all {
+      rows.add(",")
+      one_in = if Int(other) < Int(kind) { 2 } else { 10 }
+      while other != kind and rng.below(one_in) == 0 {
+        line = if rng.below(4) == 0 { " line {1 + rng.below(2)}" } else { "" }
+        rows.add("{other.name}{rng.below(document_count)}{line};")
+      }
+    }
+
+    if rng.below(2) == 0 { rows.add(",2027-0{1 + number}-01") }
+    rows.add("\n")
+  }
+
+  papers_of(rows)
 }

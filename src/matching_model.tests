@@ -1,0 +1,158 @@
+// Checks the matcher on generated paperwork, against rules that are worked out here unit by unit.
+import random
+import ./ledger { Gap, Ledger }
+import ./matching
+import ./paperwork { Kind, Line, Paperwork }
+import ./samples { messy_papers, papers_of }
+
+fn matched(papers: Paperwork) -> Ledger { matching.to_ledger(papers, matching.find_lots(papers)) }
+
+fn written(line: Line, kind: Kind) -> List<Text> {
+  line.references.map(each => each.as_written).filter(text => text.starts_with(kind.name))
+}
+
+fn cites(line: Line, other: Line) -> Bool {
+  number = other.document.folded_number
+  texts = written(line, other.document.kind)
+  texts.has(number) or texts.has("{number} line {other.number}")
+}
+
+fn is_cited(a: Line, b: Line) -> Bool { cites(a, b) or cites(b, a) }
+
+fn is_contradicted(a: Line, b: Line) -> Bool {
+  not is_cited(a, b) and written(a, b.document.kind).size + written(b, a.document.kind).size > 0
+}
+
+fn cite_one_order(a: Line, b: Line) -> Bool {
+  written(a, :order).any(ours => {
+    written(b, :order).any(theirs => ours.starts_with(theirs) or theirs.starts_with(ours))
+  })
+}
+
+test "no link goes against a reference, and only references make a link solid" (seed: u64) {
+  var rng = random.new(seed)
+  papers = messy_papers(edit rng)
+  for link in matched(papers).links {
+    left = papers.lines[link.left]
+    right = papers.lines[link.right]
+    expect not is_contradicted(left, right)
+    if is_cited(left, right) {
+      expect link.is_stated
+    } else if link.is_stated {
+      expect cite_one_order(left, right)
+        or papers.lines.any(third => is_cited(third, left) and is_cited(third, right))
+    }
+  }
+}
+
+test "no guess bills one order for goods that came for another" (seed: u64) {
+  var rng = random.new(seed)
+  papers = messy_papers(edit rng)
+  for lot in matching.find_lots(papers) {
+    (some(order), some(invoice)) = (lot.chain.order, lot.chain.invoice) else continue
+    if not is_contradicted(papers.lines[order], papers.lines[invoice]) { continue }
+    delivery = papers.lines[lot.chain.delivery]
+    expect is_cited(papers.lines[order], delivery) and is_cited(delivery, papers.lines[invoice])
+  }
+}
+
+fn single_units(papers: Paperwork, kind: Kind) -> List<Line> {
+  papers.lines
+    .filter(line => line.document.kind == kind)
+    .flat_map(line => List.filled(line.quantity, line))
+}
+
+// Kuhn's algorithm: finds a partner for one unit, moving others over if it has to.
+fn place(
+  unit: Int,
+  lefts: [Line],
+  rights: [Line],
+  edit partners: Map<Int, Int>,
+  edit tried: Set<Int>,
+) -> Bool {
+  for at, right in rights {
+    if right.item != lefts[unit].item or not is_cited(lefts[unit], right) { continue }
+    if not tried.add(at) { continue }
+    if partners.get(at) is some(other)
+        and not place(other, lefts, rights, edit partners, edit tried) {
+      continue
+    }
+
+    partners[at] = unit
+    return true
+  }
+
+  false
+}
+
+test "as many units as possible follow a reference from one line to the other" (seed: u64) {
+  var rng = random.new(seed)
+  papers = messy_papers(edit rng)
+  links = matched(papers).links
+  for (left_kind, right_kind) in [(Kind.order, Kind.delivery), (Kind.delivery, Kind.invoice)] {
+    lefts = single_units(papers, left_kind)
+    rights = single_units(papers, right_kind)
+    var partners = Map<Int, Int>()
+    for unit in 0..lefts.size {
+      var tried = Set<Int>()
+      _ = place(unit, lefts, rights, edit partners, edit tried)
+    }
+
+    cited = links.filter(link => {
+      left = papers.lines[link.left]
+      left.document.kind == left_kind and is_cited(left, papers.lines[link.right])
+    })
+
+    expect cited.sum(link => link.units) == partners.size
+  }
+}
+
+test "a line that says nothing hangs only if nothing is left for it" (seed: u64) {
+  var rng = random.new(seed)
+  papers = messy_papers(edit rng)
+  if papers.lines.any(line => line.document.kind == :order and line.references.size > 0) { return }
+  result = matched(papers)
+  for at, invoice in papers.lines {
+    if invoice.document.kind != :invoice or invoice.references.size > 0 { continue }
+    for other, delivery in papers.lines {
+      if delivery.document.kind != :delivery or delivery.item != invoice.item { continue }
+      if written(delivery, :invoice).size > 0 { continue }
+      expect result.stub(at, :left) is none or result.stub(other, :right) is none
+    }
+  }
+}
+
+// Each batch is really ordered, delivered and billed, but its lines may leave out any reference.
+fn honest_rows(edit rng: random.Rng) -> Text {
+  var rows = ""
+  for _ in 0..=rng.below(10) {
+    goods = "item{rng.below(2)},{1 + rng.below(9)}"
+    order = "O{rng.below(4)}"
+    delivery = "D{rng.below(4)}"
+    rows.add("order,{order},{goods}\n")
+    rows.add("delivery,{delivery},{goods},{sometimes(order, edit rng)}\n")
+    references = "{sometimes(order, edit rng)},{sometimes(delivery, edit rng)}"
+    rows.add("invoice,I{rng.below(4)},{goods},{references}\n")
+  }
+
+  rows
+}
+
+fn sometimes(text: Str, edit rng: random.Rng) -> Text {
+  if rng.below(2) == 0 { text } else { "" }
+}
+
+test "an honest supplier's papers leave nothing hanging" (seed: u64) {
+  var rng = random.new(seed)
+  rows = honest_rows(edit rng)
+  result = matched(papers_of(rows))
+  expect Gap.all.map(gap => result.total(gap)) == [0, 0, 0, 0]
+}
+
+test "units that are billed a second time always show as never arrived" (seed: u64) {
+  var rng = random.new(seed)
+  rows = honest_rows(edit rng)
+  references = "{sometimes("O0", edit rng)},{sometimes("D0", edit rng)}"
+  result = matched(papers_of("{rows}invoice,again,item0,3,{references}"))
+  expect result.total(:never_arrived) >= 3
+}

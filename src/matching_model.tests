@@ -1,11 +1,9 @@
 // Checks the matcher on generated paperwork, against rules that are worked out here unit by unit.
 import random
-import ./ledger { Gap, Ledger }
+import ./ledger { Gap }
 import ./matching
 import ./paperwork { Kind, Line, Paperwork }
-import ./samples { messy_papers, papers_of }
-
-fn matched(papers: Paperwork) -> Ledger { matching.to_ledger(papers, matching.find_lots(papers)) }
+import ./samples { matched, messy_papers, papers_of }
 
 fn written(line: Line, kind: Kind) -> List<Text> {
   line.references.map(each => each.as_written).filter(text => text.starts_with(kind.name))

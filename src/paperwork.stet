@@ -93,3 +93,5 @@ pub fn Paperwork.add(edit self, row: Row) {
 pub fn Paperwork.document_of(self, line: Size) -> Size {
   @document_by_key.get(@lines[line].document) else panic("every line was added to a document")
 }
+
+pub fn Paperwork.find_document(self, key: DocumentKey) -> Size? { try @document_by_key.get(key) }

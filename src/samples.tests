@@ -1,5 +1,7 @@
 // Paperwork for the tests of several modules.
 import random
+import ./ledger { Ledger }
+import ./matching
 import ./paperwork { Kind, Paperwork }
 import ./reading
 
@@ -34,4 +36,8 @@ pub fn messy_papers(edit rng: random.Rng) -> Paperwork {
   }
 
   papers_of(rows)
+}
+
+pub fn matched(papers: Paperwork) -> Ledger {
+  matching.to_ledger(papers, matching.find_lots(papers))
 }

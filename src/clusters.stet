@@ -1,0 +1,56 @@
+// Splits the documents into clusters that have nothing to do with each other.
+import graph
+import ./ledger { Ledger, Link }
+
+// The most urgent comes first.
+pub table Verdict | label: Str {
+  never_arrived   | "something is billed but never arrived"
+  unmatched       | "some units are unmatched"
+  agrees          | "all quantities agree"
+}
+
+pub fn line_verdict(ledger: Ledger, line: Size) -> Verdict {
+  stubs = ledger.stubs(line)
+  if stubs.any(stub => stub.gap == :never_arrived) { return :never_arrived }
+  if stubs.is_empty() { :agrees } else { :unmatched }
+}
+
+// `documents` holds positions in the Paperwork.
+pub data Cluster { documents: List<Size>, links: List<Link>, verdict: Verdict }
+
+// A reference joins two documents even if no units link them, so that a bill for goods that never
+// came is shown beside its order.
+pub fn split(ledger: Ledger) -> List<Cluster> {
+  papers = ledger.papers
+  var sets = graph.UnionFind()
+  for link in ledger.links {
+    _ = sets.union(papers.document_of(link.left), papers.document_of(link.right))
+  }
+
+  for at, line in papers.lines {
+    for reference in line.references {
+      other = papers.find_document(reference.document) else continue
+      _ = sets.union(papers.document_of(at), other)
+    }
+  }
+
+  roots = sets.labels(papers.documents.size)
+  var by_root = Map<Size, Cluster>()
+  for at, document in papers.documents {
+    edit cluster =
+      by_root.get_or_insert(roots[at], Cluster { documents: [], links: [], verdict: :agrees })
+    cluster.documents.push(at)
+    for line in document.lines {
+      verdict = line_verdict(ledger, line)
+      if Int(verdict) < Int(cluster.verdict) { cluster.verdict = verdict }
+    }
+  }
+
+  for link in ledger.links {
+    edit cluster =
+      by_root.get(roots[papers.document_of(link.left)]) else panic("every document is in a cluster")
+    cluster.links.push(link)
+  }
+
+  by_root.values().sorted_by(cluster => Int(cluster.verdict))
+}

@@ -45,12 +45,16 @@ test "no link goes against a reference, and only references make a link solid" (
 
 test "no guess bills one order for goods that came for another" (seed: u64) {
   var rng = random.new(seed)
-  papers = messy_papers(edit rng)
-  for lot in matching.find_lots(papers) {
-    (some(order), some(invoice)) = (lot.chain.order, lot.chain.invoice) else continue
-    if not is_contradicted(papers.lines[order], papers.lines[invoice]) { continue }
-    delivery = papers.lines[lot.chain.delivery]
-    expect is_cited(papers.lines[order], delivery) and is_cited(delivery, papers.lines[invoice])
+
+  // Few papers have a contradiction that runs through all three columns.
+  for _ in 0..20 {
+    papers = messy_papers(edit rng)
+    for lot in matching.find_lots(papers) {
+      (some(order), some(invoice)) = (lot.chain.order, lot.chain.invoice) else continue
+      if not is_contradicted(papers.lines[order], papers.lines[invoice]) { continue }
+      delivery = papers.lines[lot.chain.delivery]
+      expect is_cited(papers.lines[order], delivery) and is_cited(delivery, papers.lines[invoice])
+    }
   }
 }
 

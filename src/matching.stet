@@ -21,6 +21,13 @@ fn Chain.with_partner(self, side: Side, partner: Size?) -> Chain {
   if side == :left { Chain { ..self, order: partner } } else { Chain { ..self, invoice: partner } }
 }
 
+// If the units have no order line, this goes by the orders that their delivery line refers to.
+pub fn Chain.order_to_invoice(self, lines: [Line]) -> Relation {
+  invoice = @invoice else return :open
+  order = @order else return relation_by_orders(lines[@delivery], lines[invoice])
+  relation(lines[order], lines[invoice])
+}
+
 // `days` has the date of each line's document, counted from 1970.
 type Matcher { lines: [Line], days: List<Int?> }
 
@@ -103,7 +110,7 @@ fn Matcher.score(self, before: Chain, side: Side, partner: Size) -> Score<6>? {
       point_if(@is_named(left, right)),
       point_if(@is_tied(chain, side, partner)),
       1,  // Any match is better than a stub.
-      points_for(@order_to_invoice(chain)),
+      points_for(chain.order_to_invoice(@lines)),
       point_if(@is_in_sequence(left, right)),
       point_if(@lines[left].quantity == @lines[right].quantity),
     ],
@@ -129,15 +136,8 @@ fn ends(delivery: Size, side: Side, partner: Size) -> (Size, Size) {
 fn Matcher.is_consistent(self, chain: Chain) -> Bool {
   invoice = chain.invoice else return true
   is_order_guessed = chain.order is some(order) and not @is_named(order, chain.delivery)
-  @order_to_invoice(chain) != :ruled_out
+  chain.order_to_invoice(@lines) != :ruled_out
     or (@is_named(chain.delivery, invoice) and not is_order_guessed)
-}
-
-// If the units have no order line, this goes by the orders that their delivery line refers to.
-fn Matcher.order_to_invoice(self, chain: Chain) -> Relation {
-  invoice = chain.invoice else return :open
-  order = chain.order else return relation_by_orders(@lines[chain.delivery], @lines[invoice])
-  relation(@lines[order], @lines[invoice])
 }
 
 // While orders are chosen, an invoice that the trial merely picked is a hint, and forbids nothing.

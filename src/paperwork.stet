@@ -95,3 +95,12 @@ pub fn Paperwork.document_of(self, line: Size) -> Size {
 }
 
 pub fn Paperwork.find_document(self, key: DocumentKey) -> Size? { try @document_by_key.get(key) }
+
+pub fn Paperwork.find_line(self, key: DocumentKey, number: Int) -> Size? {
+  try @line_by_number.get((key, number))
+}
+
+// Returns a name such as "PO-7 line 2".
+pub fn Paperwork.line_name(self, line: Size) -> Text {
+  "{@documents[@document_of(line)].number} line {@lines[line].number}"
+}

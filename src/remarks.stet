@@ -1,0 +1,96 @@
+// Points out what's odd about the papers themselves, which is often the reason for a stub.
+import unicode
+import ./matching { Lot }
+import ./paperwork { Kind, Paperwork }
+
+type Remark { line: Size, text: Text }
+
+// Returns the remarks on each document.
+pub fn by_document(papers: Paperwork, lots: [Lot]) -> List<Set<Text>> {
+  all = broken_references(papers)
+    + missing_items(papers)
+    + contradictions(papers, lots)
+    + near_misses(papers)
+  var remarks = List.filled(papers.documents.size, Set<Text>())
+  for remark in all { remarks[papers.document_of(remark.line)].add(remark.text) }
+  remarks
+}
+
+fn broken_references(papers: Paperwork) -> List<Remark> {
+  var remarks = List<Remark>()
+  for at, line in papers.lines {
+    for reference in line.references {
+      target = "{reference.document.kind.noun} {reference.as_written}"
+      if papers.find_document(reference.document) is none {
+        number = papers.documents[papers.document_of(at)].number
+        remarks.push(Remark {
+          line: at,
+          text: "{number} refers to {target}, which wasn't supplied.",
+        })
+
+        continue
+      }
+
+      line_number = reference.line_number else continue
+      fault = match papers.find_line(reference.document, line_number) {
+        none => "doesn't exist"
+        some(other) if papers.lines[other].item != line.item => "is for {papers.lines[other].item}"
+        some(_) => continue
+      }
+
+      text = "{papers.line_name(at)} refers to {target}, which {fault}."
+      remarks.push(Remark { line: at, text })
+    }
+  }
+
+  remarks
+}
+
+// A combined invoice may list all of its orders on every line, so it's enough that one has the
+// item.
+fn missing_items(papers: Paperwork) -> List<Remark> {
+  var remarks = List<Remark>()
+  listed = Set.of(papers.lines.map(line => (line.document, line.item)))
+  for at, line in papers.lines {
+    for kind in Kind.all {
+      cited = line.references.filter(each => {
+        each.document.kind == kind and papers.find_document(each.document) is not none
+      })
+
+      is_settled = cited.any(each => {
+        each.line_number is not none or listed.has((each.document, line.item))
+      })
+
+      if cited.is_empty() or is_settled { continue }
+      targets = cited.map(each => each.as_written).join(" or ")
+      text = "{papers.line_name(at)} is for {line.item}, which isn't on {kind.noun} {targets}."
+      remarks.push(Remark { line: at, text })
+    }
+  }
+
+  remarks
+}
+
+fn contradictions(papers: Paperwork, lots: [Lot]) -> List<Remark> {
+  lots.filter_map(lot => {
+    invoice = try lot.chain.invoice
+    if lot.chain.order_to_invoice(papers.lines) != :ruled_out { return none }
+    text = "{papers.line_name(invoice)} bills {papers.line_name(lot.chain.delivery)}, "
+      + "but the papers disagree on its order."
+    Remark { line: invoice, text }
+  })
+}
+
+// Case can matter in an item, as in mW and MW, so these are left for the buyer to judge.
+fn near_misses(papers: Paperwork) -> List<Remark> {
+  var remarks = List<Remark>(), first_spellings = Map<Text, Text>()
+  for at, line in papers.lines {
+    first = first_spellings.get_or_insert(unicode.name_key(line.item), line.item)
+    if first == line.item { continue }
+    text =
+      "{papers.line_name(at)} is for {line.item}, which counts as a different item from {first}."
+    remarks.push(Remark { line: at, text })
+  }
+
+  remarks
+}

@@ -2,22 +2,25 @@
 import cli
 import io
 import system
+import ./findings { Findings }
 import ./paperwork { Paperwork }
 import ./reading
+import ./report
 
 // Links the lines of orders, delivery notes and invoices, and shows what's left unmatched.
 data Options {
   files: List<cli.File>,  // CSV files of document lines, or else standard input
+  out: cli.File?,         // save to this file, and don't print
 }
 
-Options is cli.Cli { files as "FILE" }
+Options is cli.Cli { files as "FILE", out as "-o --out FILE" }
 
 // Each case holds the message for the user.
-type Failure = bad_input(Text) | read_failed(Text) | write_failed(Text)
+type Failure = bad_input(Text) | bad_file(Text) | write_failed(Text)
 
 fn read_file(edit papers: Paperwork, file: cli.File?) {
   name = if file is some(named) { "{named.text()}" } else { "standard input" }
-  bytes = io.reader_or_stdin(file?.path()).read_all() catch e { fail Failure.read_failed("{e}") }
+  bytes = io.reader_or_stdin(file?.path()).read_all() catch e { fail Failure.bad_file("{e}") }
   text = bytes.utf8() else fail Failure.bad_input("{name}: it isn't UTF-8 text")
   unknown_columns = reading.read_into(edit papers, text) catch e {
     fail Failure.bad_input("{name}:{e.file_line}: {e.message}")
@@ -29,13 +32,27 @@ fn read_file(edit papers: Paperwork, file: cli.File?) {
   }
 }
 
+// A file that's read twice would double its quantities, and one that's saved over would be lost.
+fn check_files_differ(options: Options) {
+  for at, file in options.files {
+    if options.files[..at].any(earlier => io.is_same_file(earlier.path(), file.path())) {
+      fail Failure.bad_file("{file.text()} is given twice")
+    }
+
+    if options.out is some(out) and io.is_same_file(out.path(), file.path()) {
+      fail Failure.bad_file("the output would replace {file.text()}")
+    }
+  }
+}
+
 fn run(options: Options) {
+  check_files_differ(options) catch io.Error(e) { fail Failure.bad_file("{e}") }
   var papers = Paperwork()
   if options.files.is_empty() { read_file(edit papers, none) }
   for file in options.files { read_file(edit papers, file) }
 
-  output = "{papers.lines.size} lines in {papers.documents.size} documents\n"
-  io.with_stdout(add => add(output)) catch e {
+  output = report.text(Findings(papers))
+  io.save_or_print(options.out?.path(), add => add(output)) catch e {
     fail Failure.write_failed("the output wasn't written: {e}")
   }
 }
@@ -49,7 +66,7 @@ fn main() -> u8 {
   run(options) catch failure {
     return match failure {
       :bad_input(message) => report_error(1, message)
-      :read_failed(message) => report_error(2, message)
+      :bad_file(message) => report_error(2, message)
       :write_failed(message) => report_error(3, message)
     }
   }

@@ -13,11 +13,44 @@ fn with_tool(scene: fn()) {
   scenarios.run(main, autostart: false, files: files.map(x => (x.0, x.1.bytes)), scene)
 }
 
+const expected_report = """
+  3 lines on 3 documents, in 1 cluster
+    4 billed, never arrived
+    0 not billed
+    0 not ordered
+    4 not delivered
+
+  Cluster 1: something is billed but never arrived
+    ! pen: 4 not delivered (PO-1 line 1)
+    ! pen: 4 billed, never arrived (INV-1 line 1)
+    pen: 6 from PO-1 line 1 to DN-1 line 1 (stated)
+    pen: 6 from DN-1 line 1 to INV-1 line 1 (stated)
+
+  """
+
 test "lines come from several files, or from standard input" with scenarios {
   with_tool(() => {
-    expect run_command("orders.csv others.csv")
-      == CommandResult { stdout: "3 lines in 3 documents\n" }
-    expect run_command("", input: others) == CommandResult { stdout: "2 lines in 2 documents\n" }
+    expect run_command("orders.csv others.csv") == CommandResult { stdout: expected_report }
+    expect run_command("", input: others).stdout
+      .contains("\n  DN-1 refers to order PO-1, which wasn't supplied.\n")
+  })
+}
+
+test "the output can be saved, but never over an input" with scenarios {
+  with_tool(() => {
+    expect run_command("orders.csv others.csv -o out") == CommandResult {}
+    expect scenarios.read_file("out") == expected_report
+    expect run_command("orders.csv -o ./orders.csv")
+      == CommandResult { exit_code: 2, stderr: "untangle: the output would replace orders.csv\n" }
+    expect scenarios.read_file("orders.csv") == orders
+    expect run_command("orders.csv -o nowhere/out").exit_code == 3
+  })
+}
+
+test "a file isn't counted twice" with scenarios {
+  with_tool(() => {
+    expect run_command("orders.csv ./orders.csv")
+      == CommandResult { exit_code: 2, stderr: "untangle: ./orders.csv is given twice\n" }
   })
 }
 

@@ -26,7 +26,7 @@ invoice,INV-1,pen,10,PO-1
 END
 
 expect_exit 0 "$PROGRAM" in.csv
-expect_text out '3 lines in 3 documents'
+expect_text out '4 billed, never arrived'
 
 expect_exit 2 "$PROGRAM" missing
 expect_text err 'no such file or folder'

@@ -1,0 +1,29 @@
+// All that's worked out from the papers, ready to be drawn or printed.
+import ./clusters { Cluster }
+import ./ledger { Ledger }
+import ./matching
+import ./paperwork { Paperwork }
+import ./remarks
+
+pub data Findings { ledger: Ledger, clusters: List<Cluster>, remarks_by_document: List<Set<Text>> }
+
+pub fn Findings.new(papers: Paperwork) -> Findings {
+  lots = matching.find_lots(papers)
+  ledger = matching.to_ledger(papers, lots)
+  Findings {
+    ledger,
+    clusters: clusters.split(ledger),
+    remarks_by_document: remarks.by_document(papers, lots),
+  }
+}
+
+pub fn Findings.remarks(self, cluster: Cluster) -> List<Text> {
+  cluster.documents.flat_map(document => @remarks_by_document[document].keys())
+}
+
+pub fn Findings.summary(self) -> Text {
+  papers = @ledger.papers
+  "{papers.lines.size.with_noun("line", "lines")} on "
+    + "{papers.documents.size.with_noun("document", "documents")}, in "
+    + @clusters.size.with_noun("cluster", "clusters")
+}

@@ -1,0 +1,36 @@
+// The findings as plain text, to paste into a letter to the supplier.
+import ./clusters { Cluster }
+import ./findings { Findings }
+import ./ledger { Gap }
+
+pub fn text(findings: Findings) -> Text {
+  var report = "{findings.summary()}\n"
+  for gap in reverse Gap.all {
+    report.add("  {findings.ledger.total(gap).with_commas()} {gap.label}\n")
+  }
+
+  for at, cluster in findings.clusters {
+    report.add("\nCluster {at + 1}: {cluster.verdict.label}\n")
+    for entry in entries(findings, cluster) { report.add("  {entry}\n") }
+  }
+
+  report
+}
+
+fn entries(findings: Findings, cluster: Cluster) -> List<Text> {
+  papers = findings.ledger.papers
+  links = cluster.links.sorted_by(link => (link.left, link.right)).map(link => {
+    basis = if link.is_stated { "stated" } else { "inferred" }
+    "{papers.lines[link.left].item}: {link.units.with_commas()} from "
+      + "{papers.line_name(link.left)} to {papers.line_name(link.right)} ({basis})"
+  })
+
+  var stubs = List<Text>()
+  for line in cluster.documents.flat_map(document => papers.documents[document].lines) {
+    for stub in findings.ledger.stubs(line) {
+      stubs.push("! {papers.lines[line].item}: {stub.label()} ({papers.line_name(line)})")
+    }
+  }
+
+  stubs + links + findings.remarks(cluster)
+}

@@ -1,6 +1,7 @@
 // Splits the documents into clusters that have nothing to do with each other.
 import graph
 import ./ledger { Ledger, Link }
+import ./paperwork { Paperwork }
 
 // The most urgent comes first.
 pub table Verdict | label: Str {
@@ -17,6 +18,10 @@ pub fn line_verdict(ledger: Ledger, line: Size) -> Verdict {
 
 // `documents` holds positions in the Paperwork.
 pub data Cluster { documents: List<Size>, links: List<Link>, verdict: Verdict }
+
+pub fn Cluster.lines(self, papers: Paperwork) -> List<Size> {
+  @documents.flat_map(document => papers.documents[document].lines)
+}
 
 // A reference joins two documents even if no units link them, so that a bill for goods that never
 // came is shown beside its order.

@@ -26,7 +26,7 @@ fn entries(findings: Findings, cluster: Cluster) -> List<Text> {
   })
 
   var stubs = List<Text>()
-  for line in cluster.documents.flat_map(document => papers.documents[document].lines) {
+  for line in cluster.lines(papers) {
     for stub in findings.ledger.stubs(line) {
       stubs.push("! {papers.lines[line].item}: {stub.label()} ({papers.line_name(line)})")
     }

@@ -37,7 +37,7 @@ fn Arrangement.renumber(edit self, kind: Kind) {
   for rank, line in @columns[Int(kind)].flat_map(card => card.lines) { @ranks[line] = rank }
 }
 
-fn Arrangement.rank(self, line: Size) -> Int {
+pub fn Arrangement.rank(self, line: Size) -> Int {
   @ranks.get(line) else panic("no link leaves its cluster")
 }
 

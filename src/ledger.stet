@@ -8,8 +8,13 @@ pub type Side = left | right
 // `left` and `right` are positions of lines. A link that isn't stated is inferred.
 pub data Link { left: Size, right: Size, units: Quantity, is_stated: Bool }
 
-pub fn Link.end(self, side: Side) -> Size {
-  if side == :left { @left } else { @right }
+pub fn Link.basis(self) -> Text {
+  if @is_stated { "stated" } else { "inferred" }
+}
+
+pub fn Link.describe(self, papers: Paperwork) -> Text {
+  "{papers.lines[@left].item}: {@units.with_commas()} from {papers.line_name(@left)} "
+    + "to {papers.line_name(@right)} ({@basis()})"
 }
 
 pub table Gap   | label: Str {

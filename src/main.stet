@@ -4,6 +4,7 @@ import io
 import system
 import ./findings { Findings }
 import ./paperwork { Paperwork }
+import ./picture
 import ./reading
 import ./report
 
@@ -11,6 +12,7 @@ import ./report
 data Options {
   files: List<cli.File>,  // CSV files of document lines, or else standard input
   out: cli.File?,         // save to this file, and don't print
+  text: Bool,             // write a text report in place of the SVG
 }
 
 Options is cli.Cli { files as "FILE", out as "-o --out FILE" }
@@ -51,7 +53,8 @@ fn run(options: Options) {
   if options.files.is_empty() { read_file(edit papers, none) }
   for file in options.files { read_file(edit papers, file) }
 
-  output = report.text(Findings(papers))
+  found = Findings(papers)
+  output = if options.text { report.text(found) } else { picture.svg(found) }
   io.save_or_print(options.out?.path(), add => add(output)) catch e {
     fail Failure.write_failed("the output wasn't written: {e}")
   }

@@ -30,15 +30,22 @@ const expected_report = """
 
 test "lines come from several files, or from standard input" with scenarios {
   with_tool(() => {
-    expect run_command("orders.csv others.csv") == CommandResult { stdout: expected_report }
-    expect run_command("", input: others).stdout
+    expect run_command("--text orders.csv others.csv") == CommandResult { stdout: expected_report }
+    expect run_command("--text", input: others).stdout
       .contains("\n  DN-1 refers to order PO-1, which wasn't supplied.\n")
+  })
+}
+
+test "the output is a picture unless text is asked for" with scenarios {
+  with_tool(() => {
+    output = run_command("orders.csv others.csv").stdout
+    expect output.starts_with("<svg ") and output.ends_with("</svg>\n")
   })
 }
 
 test "the output can be saved, but never over an input" with scenarios {
   with_tool(() => {
-    expect run_command("orders.csv others.csv -o out") == CommandResult {}
+    expect run_command("--text orders.csv others.csv -o out") == CommandResult {}
     expect scenarios.read_file("out") == expected_report
     expect run_command("orders.csv -o ./orders.csv")
       == CommandResult { exit_code: 2, stderr: "untangle: the output would replace orders.csv\n" }

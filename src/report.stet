@@ -19,12 +19,8 @@ pub fn text(findings: Findings) -> Text {
 
 fn entries(findings: Findings, cluster: Cluster) -> List<Text> {
   papers = findings.ledger.papers
-  links = cluster.links.sorted_by(link => (link.left, link.right)).map(link => {
-    basis = if link.is_stated { "stated" } else { "inferred" }
-    "{papers.lines[link.left].item}: {link.units.with_commas()} from "
-      + "{papers.line_name(link.left)} to {papers.line_name(link.right)} ({basis})"
-  })
-
+  links =
+    cluster.links.sorted_by(link => (link.left, link.right)).map(link => link.describe(papers))
   var stubs = List<Text>()
   for line in cluster.lines(papers) {
     for stub in findings.ledger.stubs(line) {

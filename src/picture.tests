@@ -1,0 +1,28 @@
+import ./samples { papers_of }
+
+fn drawn(rows: Str) -> Text { svg(Findings(papers_of(rows))) }
+
+test "links are counted at both ends, guesses are dashed, and stubs are labeled" {
+  image = drawn("order,A,pen,1500\ndelivery,D,pen,1200,A\ninvoice,I,pen,1207")
+  expect image.contains(`"link stated"><title>pen: 1,200 from A line 1 to D line 1 (stated)<`)
+  expect image.contains(`"link inferred"><title>pen: 1,200 from D line 1 to I line 1 (inferred)<`)
+  expect image.contains(".inferred .wire \{ stroke-dasharray")
+  expect image.count(">1,200</text>") == 4
+
+  // Each is on its line, and in the totals.
+  expect image.count(">300 not delivered<") == 2 and image.count(">7 billed, never arrived<") == 2
+}
+
+test "text from the papers can't become markup" {
+  image = drawn("order,<script>,a&b\u{ffff},1,,<script>")
+  expect not image.contains("<script") and not image.contains("\u{ffff}")
+  expect image.contains(">a&amp;b")
+}
+
+test "a long item is shown in full" {
+  item = "item".repeat(30)
+  expect drawn("order,A,{item},1").contains(">{item}</text>")
+  expect Frame(samples.matched(papers_of("order,A,{item},1"))).card_width > 120 * 8
+}
+
+expect drawn("").contains("0 lines on 0 documents, in 0 clusters. No units are unmatched.")

@@ -1,13 +1,17 @@
 // Orders a cluster's documents, and the lines within each, so that few links cross. Finding the
 // fewest is NP-hard, so this sorts each column by where its links lead, and then swaps neighbors.
 import graph
+import random
 import ./clusters { Cluster }
 import ./ledger { Link, Side }
 import ./paperwork { Kind, Paperwork }
 
 // More than these seldom removes a crossing.
-const sorting_rounds = 8
+const sorting_rounds = 3
 const swapping_rounds = 40
+
+// A small cluster is quick to try again from shuffled starts, and one crossing there stands out.
+fn shuffle_count(line_count: Int) -> Int { min(40, 4000 / line_count) }
 
 // A document, with its lines from top to bottom.
 pub data Card { document: Size, lines: List<Size> }
@@ -54,7 +58,7 @@ pub fn arrange(papers: Paperwork, cluster: Cluster) -> Arrangement {
   as_supplied = cluster.lines(papers)
   var best = Arrangement(papers, as_supplied)
   var fewest = best.crossings(papers, cluster.links)
-  for start in [as_supplied, from_one_end(papers, as_supplied, neighbors)] {
+  for start in starts(papers, as_supplied, neighbors) {
     var current = Arrangement(papers, start)
     for _ in 0..sorting_rounds {
       if fewest == 0 { return best }
@@ -70,6 +74,19 @@ pub fn arrange(papers: Paperwork, cluster: Cluster) -> Arrangement {
   }
 
   best
+}
+
+// Returns the orders of lines to begin from. The seed is fixed so that the picture repeats.
+fn starts(papers: Paperwork, lines: [Size], neighbors: Neighbors) -> List<List<Size>> {
+  var orders: List<List<Size>> = [copy lines, from_one_end(papers, lines, neighbors)]
+  var rng = random.new(1)
+  for _ in 0..shuffle_count(lines.size) {
+    var shuffled = copy lines
+    rng.shuffle(edit shuffled)
+    orders.push(shuffled)
+  }
+
+  orders
 }
 
 type Node = line(Size) | document(Size)

@@ -1,4 +1,5 @@
 import random
+import ./reading
 import ./samples { matched, messy_papers, papers_of }
 
 fn plain_crossings(arrangement: Arrangement, links: [Link]) -> Int {
@@ -73,4 +74,14 @@ test "a tie between two invoices doesn't leave a crossing" {
     """))
   cluster = clusters.split(result)[0]
   expect plain_crossings(arrange(result.papers, cluster), cluster.links) == 0
+}
+
+const example: [u8] = embed "../examples/lab.csv"
+
+test "the example is drawn with no crossing" {
+  var papers = Paperwork()
+  _ = reading.read_into(edit papers, example.utf8_lossy())
+  for cluster in clusters.split(matched(papers)) {
+    expect plain_crossings(arrange(papers, cluster), cluster.links) == 0
+  }
 }

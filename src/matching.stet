@@ -61,16 +61,34 @@ fn Matcher.match_item(self, lines: [Size]) -> List<Lot> {
   })
 
   trial = @attach(deliveries, :right, invoices)
-  ordered = @attach(trial, :left, orders)
+  ordered = @attach(trial, :left, orders, favored: @awaited_orders(trial, orders, invoices))
   @attach(without_invoices(ordered), :right, invoices)
 }
 
+// Returns the orders that are named by an invoice line that the trial left short. If a delivery
+// could as well be for one of those, that line may be matched after all.
+fn Matcher.awaited_orders(self, trial: [Lot], orders: [Size], invoices: [Size]) -> List<Size> {
+  short = invoices.filter(invoice => {
+    trial.sum(lot => if lot.chain.invoice == invoice { lot.units } else { 0 })
+      < @lines[invoice].quantity
+  })
+
+  orders.filter(order => short.any(invoice => @is_named(order, invoice)))
+}
+
 // Splits the lots among the candidates for one side. What finds no partner stays as a lot.
-fn Matcher.attach(self, lots: [Lot], side: Side, candidates: [Size]) -> List<Lot> {
+fn Matcher.attach(
+  self,
+  lots: [Lot],
+  side: Side,
+  candidates: [Size],
+  favored: [Size] = [],
+) -> List<Lot> {
+  is_favored = candidates.map(line => favored.has(line))
   shares = allocation.allocate(
     lots.map(lot => lot.units),
     candidates.map(line => Int(@lines[line].quantity)),
-    (lot, candidate) => @score(lots[lot].chain, side, candidates[candidate]),
+    (lot, candidate) => @score(lots[lot].chain, side, candidates[candidate], is_favored[candidate]),
   )
 
   var parts = List<Lot>(), next = 0
@@ -99,7 +117,7 @@ fn without_invoices(lots: [Lot]) -> List<Lot> {
 }
 
 // Ranks a partner for one side of a chain, or returns none if the references forbid it.
-fn Matcher.score(self, before: Chain, side: Side, partner: Size) -> Score<6>? {
+fn Matcher.score(self, before: Chain, side: Side, partner: Size, is_favored: Bool) -> Score<7>? {
   chain = before.with_partner(side, partner)
   if relation(@lines[chain.delivery], @lines[partner]) == :ruled_out { return none }
   if not @is_consistent(chain) and not @has_only_trial_invoice(chain, side) { return none }
@@ -112,6 +130,7 @@ fn Matcher.score(self, before: Chain, side: Side, partner: Size) -> Score<6>? {
       1,  // Any match is better than a stub.
       points_for(chain.order_to_invoice(@lines)),
       point_if(@is_in_sequence(left, right)),
+      point_if(is_favored),
       point_if(@lines[left].quantity == @lines[right].quantity),
     ],
   }

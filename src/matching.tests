@@ -122,3 +122,23 @@ test "a guess prefers a date in sequence, then an equal quantity, then the oldes
 
 expect outcome("") == ""
 expect outcome("order,A,pen,0\ndelivery,D,pen,0,A\ninvoice,I,pen,0") == ""
+
+test "a second bill for one order doesn't cast doubt on a good bill for another" {
+  expect outcome("""
+    order,A,pen,5
+    order,B,pen,5
+    order,C,pen,5
+    delivery,D,pen,5,A
+    delivery,E,pen,5
+    invoice,I,pen,5,A
+    invoice,J,pen,5,A
+    invoice,K,pen,5,C
+    """)
+    == "A =5= D; C ~5~ E; D =5= I; E ~5~ K; B: 5 not delivered; J: 5 billed, never arrived"
+}
+
+test "an invoice that names an order goes ahead of an older one that names nothing" {
+  expect outcome(
+    "order,A,pen,5\norder,B,pen,5\ndelivery,D,pen,5\ninvoice,I,pen,5\ninvoice,J,pen,5,B"
+  ) == "B ~5~ D; D ~5~ J; A: 5 not delivered; I: 5 billed, never arrived"
+}

@@ -59,9 +59,9 @@ pub fn arrange(papers: Paperwork, cluster: Cluster) -> Arrangement {
   var best = Arrangement(papers, as_supplied)
   var fewest = best.crossings(papers, cluster.links)
   for start in starts(papers, as_supplied, neighbors) {
+    if fewest == 0 { break }
     var current = Arrangement(papers, start)
     for _ in 0..sorting_rounds {
-      if fewest == 0 { return best }
       current.sort_columns(neighbors)
       var polished = copy current
       polished.swap_neighbors(neighbors)
@@ -73,7 +73,20 @@ pub fn arrange(papers: Paperwork, cluster: Cluster) -> Arrangement {
     }
   }
 
+  best.turn_upright()
   best
+}
+
+// Upside down has the same crossings, so this picks the way that's nearer to the order supplied.
+fn Arrangement.turn_upright(edit self) {
+  documents = @columns.map(cards => cards.map(card => Int(card.document)))
+  if documents.sum(column => inversions(column) - inversions(column.reversed())) <= 0 { return }
+  for kind in Kind.all {
+    edit cards = @columns[Int(kind)]
+    cards.reverse()
+    for edit card in cards { card.lines.reverse() }
+    @renumber(kind)
+  }
 }
 
 // Returns the orders of lines to begin from. The seed is fixed so that the picture repeats.

@@ -85,3 +85,13 @@ test "the example is drawn with no crossing" {
     expect plain_crossings(arrange(papers, cluster), cluster.links) == 0
   }
 }
+
+test "an arrangement that's upside down is turned over" {
+  papers = papers_of("order,A,pen,1\norder,A,ink,1\norder,B,pen,1")
+  var arrangement = Arrangement(papers, [2, 1, 0])
+  for _ in 0..2 {
+    arrangement.turn_upright()
+    expect arrangement.columns[0].map(card => card.lines) == [[0, 1], [2]]
+    expect arrangement.rank(2) == 2
+  }
+}

@@ -17,3 +17,22 @@
    guess is always dashed.
 5. Every document is drawn once, and no link leaves its cluster.
 6. The picture shows every link and every unmatched unit, with the right count.
+
+## Other rules
+- An invoice line that names a delivery note is matched with it even if the two name different
+  orders, since the goods did arrive. A remark says that they disagree.
+- If one line names another, they may be linked even if the other names something else.
+- Orders are linked to invoices only through deliveries. A reference still puts two documents in
+  one cluster when no units link them.
+- Dates are in sequence unless a delivery is dated more than 14 days before its order, or an invoice
+  more than 14 days before its delivery. Undated documents count as the newest, in the order given.
+- Lines may be reordered within their document to reduce crossings. Each keeps its number.
+- The same input always gives the same picture.
+- A quantity is from 0 to 999,999,999,999, and may end in `.0` or `.00`. `12.000` and `1,200` are
+  refused, since they mean different things in different countries.
+- A document can't repeat a line number, have two dates, or refer to one of its own kind.
+- Commas and semicolons separate references, so a document whose number has one can't be named.
+- Cells may be separated by commas, semicolons, tabs or bars. Spacing within a cell doesn't matter.
+  Columns that aren't known are ignored, with a warning.
+- Items that differ only in case get a remark, but aren't joined.
+- It refuses to read one file twice, or to save over an input that's named on the command line.

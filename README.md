@@ -58,6 +58,6 @@ proposes. One that had too many units or the wrong item would stop the program b
 **Only tested:** reading the CSV, which links are chosen, the priority of references, what's dashed,
 the clusters, the ordering, and that the picture and the report show what the ledger holds. The
 matcher is compared with slow models on generated papers, and test/audit.py adds up what the SVG
-shows for some 17,000 lines. The ordering reduces crossings, but may not find the fewest.
+shows for over 20,000 lines. The ordering reduces crossings, but may not find the fewest.
 
 Ten thousand lines take under a second. If they're all for one item, they take about ten.

@@ -108,6 +108,10 @@ pub fn Ledger.stub(self, line: Size, side: Side) -> Stub? {
     linked_on_right(@links, line) + hanging == quantity
   }
 
+  claim if (side == :left and kind == :order) or (side == :right and kind == :invoice) {
+    result is none
+  }
+
   // Whatever is billed and has no delivery is called that, and nothing else is.
   claim if result is some(stub) {
     stub.units > 0 and (stub.gap == :never_arrived) == (kind == :invoice)

@@ -8,6 +8,9 @@ import ./references { Relation, relation, relation_by_orders }
 // An invoice is often dated before its goods arrive, and an order is sometimes raised afterward.
 const days_of_grace = 14
 
+// One unit on a named link outweighs all the tied units that it could push aside.
+const named_points = 1 << 50
+
 // The lines that some delivered units pass through, by position.
 pub data Chain { order: Size?, delivery: Size, invoice: Size? }
 
@@ -26,6 +29,45 @@ pub fn Chain.order_to_invoice(self, lines: [Line]) -> Relation {
   invoice = @invoice else return :open
   order = @order else return relation_by_orders(lines[@delivery], lines[invoice])
   relation(lines[order], lines[invoice])
+}
+
+// What the references say about a chain: whether its delivery line names or is named by each
+// partner, and whether the partners agree.
+type Evidence {
+  names_order: Bool,
+  names_invoice: Bool,
+  has_order: Bool,
+  order_to_invoice: Relation,
+}
+
+fn Chain.evidence(self, lines: [Line]) -> Evidence {
+  delivery = lines[@delivery]
+  Evidence {
+    names_order: @order is some(order) and relation(delivery, lines[order]) == :named,
+    names_invoice: @invoice is some(invoice) and relation(delivery, lines[invoice]) == :named,
+    has_order: @order is not none,
+    order_to_invoice: @order_to_invoice(lines),
+  }
+}
+
+fn Evidence.is_named(self, side: Side) -> Bool {
+  if side == :left { @names_order } else { @names_invoice }
+}
+
+// Whether the references tie the delivery line and its partner to the same third document.
+fn Evidence.is_tied(self, side: Side) -> Bool {
+  @order_to_invoice == :named and (@is_named(side.opposite()) or not @has_order)
+}
+
+// An invoice for one order can't take goods that came for another, unless every link is named. Then
+// the papers contradict each other, and no guess is to blame.
+fn Evidence.has_wrong_guess(self) -> Bool {
+  @order_to_invoice == :ruled_out and not (@names_invoice and (@names_order or not @has_order))
+}
+
+// Returns the units whose partner on one side is this line.
+fn units_with(lots: [Lot], side: Side, line: Size) -> Int {
+  lots.sum(lot => if lot.chain.partner(side) == line { lot.units } else { 0 })
 }
 
 // `days` has the date of each line's document, counted from 1970.
@@ -49,8 +91,16 @@ pub fn find_lots(papers: Paperwork) -> List<Lot> {
   lots
 }
 
-// The invoices are matched twice. The first time is a trial, which shows what order each delivery
-// was probably for. The second can then hold an invoice to the goods that came for its own order.
+// Each side is matched twice, since what the papers state about one side depends on the other. The
+// trial invoices show what order each delivery was probably for. The final ones can then be held to
+// the goods that came for their own orders, and have the last word on any order that was a guess.
+table Pass       | side: Side {
+  trial_invoices | :right
+  trial_orders   | :left
+  final_invoices | :right
+  final_orders   | :left
+}
+
 fn Matcher.match_item(self, lines: [Size]) -> List<Lot> {
   // Undated lines come last.
   oldest_first = lines.sorted_by(line => @days[line] else Int.max_value())
@@ -60,48 +110,57 @@ fn Matcher.match_item(self, lines: [Size]) -> List<Lot> {
     Lot { chain: Chain { order: none, delivery, invoice: none }, units: @lines[delivery].quantity }
   })
 
-  trial = @attach(deliveries, :right, invoices)
-  ordered = @attach(trial, :left, orders, favored: @awaited_orders(trial, orders, invoices))
-  @attach(without_invoices(ordered), :right, invoices)
+  trial = @attach(deliveries, :trial_invoices, invoices)
+  ordered = @attach(trial, :trial_orders, orders, favored: @awaited_orders(trial, orders, invoices))
+  billed = @attach(without_invoices(ordered), :final_invoices, invoices)
+  @settle_orders(billed, orders)
+}
+
+// Chooses the orders again, except where a delivery line names its order or is named by it.
+fn Matcher.settle_orders(self, lots: [Lot], orders: [Size]) -> List<Lot> {
+  settled = lots.filter(lot => lot.chain.evidence(@lines).names_order)
+  unsettled = lots.filter(lot => not lot.chain.evidence(@lines).names_order)
+  settled + @attach(unsettled, :final_orders, orders, settled: settled)
 }
 
 // Returns the orders that are named by an invoice line that the trial left short. If a delivery
 // could as well be for one of those, that line may be matched after all.
 fn Matcher.awaited_orders(self, trial: [Lot], orders: [Size], invoices: [Size]) -> List<Size> {
-  short = invoices.filter(invoice => {
-    trial.sum(lot => if lot.chain.invoice == invoice { lot.units } else { 0 })
-      < @lines[invoice].quantity
-  })
+  short = invoices.filter(invoice => units_with(trial, :right, invoice) < @lines[invoice].quantity)
 
   orders.filter(order => short.any(invoice => @is_named(order, invoice)))
 }
 
-// Splits the lots among the candidates for one side. What finds no partner stays as a lot.
+// Splits the lots among the candidates for one side. What finds no partner stays as a lot. The
+// `settled` lots have already taken some of the candidates' units.
 fn Matcher.attach(
   self,
   lots: [Lot],
-  side: Side,
+  pass: Pass,
   candidates: [Size],
   favored: [Size] = [],
+  settled: [Lot] = [],
 ) -> List<Lot> {
   is_favored = candidates.map(line => favored.has(line))
   shares = allocation.allocate(
     lots.map(lot => lot.units),
-    candidates.map(line => Int(@lines[line].quantity)),
-    (lot, candidate) => @score(lots[lot].chain, side, candidates[candidate], is_favored[candidate]),
+    candidates.map(line => @lines[line].quantity - units_with(settled, pass.side, line)),
+    (lot, candidate) => @score(lots[lot].chain, pass, candidates[candidate], is_favored[candidate]),
   )
 
   var parts = List<Lot>(), next = 0
   for at, lot in lots {
     var rest = lot.units
     while shares.get(next) is some(share) and share.demand == at {
-      chain = lot.chain.with_partner(side, candidates[share.supply])
+      chain = lot.chain.with_partner(pass.side, candidates[share.supply])
       parts.push(Lot { chain, units: share.units })
       rest -= share.units
       next += 1
     }
 
-    if rest > 0 { parts.push(Lot { chain: lot.chain, units: rest }) }
+    if rest > 0 {
+      parts.push(Lot { chain: lot.chain.with_partner(pass.side, none), units: rest })
+    }
   }
 
   parts
@@ -117,20 +176,22 @@ fn without_invoices(lots: [Lot]) -> List<Lot> {
 }
 
 // Ranks a partner for one side of a chain, or returns none if the references forbid it.
-fn Matcher.score(self, before: Chain, side: Side, partner: Size, is_favored: Bool) -> Score<7>? {
-  chain = before.with_partner(side, partner)
-  if relation(@lines[chain.delivery], @lines[partner]) == :ruled_out { return none }
-  if not @is_consistent(chain) and not @has_only_trial_invoice(chain, side) { return none }
+fn Matcher.score(self, before: Chain, pass: Pass, partner: Size, is_favored: Bool) -> Score<7>? {
+  side = pass.side
+  if relation(@lines[before.delivery], @lines[partner]) == :ruled_out { return none }
+  evidence = before.with_partner(side, partner).evidence(@lines)
+  if evidence.has_wrong_guess() and not may_overrule(pass, evidence.names_invoice) { return none }
 
-  (left, right) = ends(chain.delivery, side, partner)
+  (left, right) = ends(before.delivery, side, partner)
   Score {
     goals: [
-      point_if(@is_named(left, right)),
-      point_if(@is_tied(chain, side, partner)),
+      named_points * point_if(evidence.is_named(side)) + point_if(evidence.is_tied(side)),
+      // A guessed order gives way to a reference, but not to make room for another guess.
+      -point_if(side == :right and evidence.has_wrong_guess()),
       1,  // Any match is better than a stub.
-      points_for(chain.order_to_invoice(@lines)),
+      points_for(evidence.order_to_invoice),
       point_if(@is_in_sequence(left, right)),
-      point_if(is_favored),
+      point_if(is_favored or before.partner(side) == partner),
       point_if(@lines[left].quantity == @lines[right].quantity),
     ],
   }
@@ -150,28 +211,12 @@ fn ends(delivery: Size, side: Side, partner: Size) -> (Size, Size) {
   if side == :left { (partner, delivery) } else { (delivery, partner) }
 }
 
-// An invoice for one order can't take goods that came for another. The exception is where every
-// link is stated, so that the papers contradict each other and no guess is to blame.
-fn Matcher.is_consistent(self, chain: Chain) -> Bool {
-  invoice = chain.invoice else return true
-  is_order_guessed = chain.order is some(order) and not @is_named(order, chain.delivery)
-  chain.order_to_invoice(@lines) != :ruled_out
-    or (@is_named(chain.delivery, invoice) and not is_order_guessed)
-}
-
-// While orders are chosen, an invoice that the trial merely picked is a hint, and forbids nothing.
-fn Matcher.has_only_trial_invoice(self, chain: Chain, side: Side) -> Bool {
-  side == :left and chain.invoice is some(invoice) and not @is_named(chain.delivery, invoice)
-}
-
-// Whether the references tie the delivery line and its partner to the same third document.
-fn Matcher.is_tied(self, chain: Chain, side: Side, partner: Size) -> Bool {
-  third = if side == :left { chain.invoice } else { chain.order }
-  if third is some(line) {
-    @is_named(line, chain.delivery) and @is_named(line, partner)
-  } else {
-    relation_by_orders(@lines[chain.delivery], @lines[partner]) == :named
-  }
+// Whether a pass may make a chain that has a wrong guess, because the next pass replaces that
+// guess.
+table may_overrule(pass: Pass, names_invoice: Bool) -> Bool {
+  :trial_orders   | false => true
+  :final_invoices | true  => true
+  _               | _     => false
 }
 
 fn Matcher.is_named(self, a: Size, b: Size) -> Bool { relation(@lines[a], @lines[b]) == :named }
@@ -183,13 +228,13 @@ fn Matcher.is_in_sequence(self, left: Size, right: Size) -> Bool {
 
 // Adds the lots up into links between lines.
 pub fn to_ledger(papers: Paperwork, lots: [Lot]) -> Ledger {
-  matcher = Matcher(papers)
   var totals = Map<(Size, Size, Bool), Int>()
   for lot in lots {
+    evidence = lot.chain.evidence(papers.lines)
     for side in Side.all {
       partner = lot.chain.partner(side) else continue
       (left, right) = ends(lot.chain.delivery, side, partner)
-      is_stated = matcher.is_named(left, right) or matcher.is_tied(lot.chain, side, partner)
+      is_stated = evidence.is_named(side) or evidence.is_tied(side)
       totals.get_or_insert((left, right, is_stated), 0) += lot.units
     }
   }

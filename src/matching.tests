@@ -142,3 +142,32 @@ test "an invoice that names an order goes ahead of an older one that names nothi
     "order,A,pen,5\norder,B,pen,5\ndelivery,D,pen,5\ninvoice,I,pen,5\ninvoice,J,pen,5,B"
   ) == "B ~5~ D; D ~5~ J; A: 5 not delivered; I: 5 billed, never arrived"
 }
+
+test "an invoice that states a delivery's order keeps the units that came for it" {
+  expect outcome("order,A,pen,1\ndelivery,D,pen,2\ninvoice,I,pen,1,A\ninvoice,J,pen,1,A,D")
+    == "A =1= D; D ~1~ I; D =1= J; D: 1 not ordered"
+}
+
+test "a guessed order gives way, so that an invoice can have the goods for its own order" {
+  expect outcome("""
+    order,A,pen,1
+    order,B,pen,1,,D
+    delivery,D,pen,1
+    delivery,E,pen,1
+    invoice,I,pen,1,X,D;E
+    invoice,J,pen,1,B
+    """)
+    == "B =1= D; D =1= J; E =1= I; A: 1 not delivered; E: 1 not ordered"
+}
+
+test "a guessed order doesn't give way just so that a second bill can be guessed" {
+  expect outcome("""
+    order,A,pen,5
+    order,B,pen,5
+    delivery,D,pen,5
+    delivery,E,pen,5
+    invoice,I,pen,5,A,D;E
+    invoice,J,pen,5,A
+    """)
+    == "A =5= D; B ~5~ E; D =5= I; E: 5 not billed; J: 5 billed, never arrived"
+}

@@ -1,9 +1,9 @@
 // Checks the matcher on generated paperwork, against rules that are worked out here unit by unit.
 import random
-import ./ledger { Gap }
-import ./matching
+import ./ledger { Gap, Side }
+import ./matching { Chain }
 import ./paperwork { Kind, Line, Paperwork }
-import ./samples { matched, messy_papers, papers_of }
+import ./samples { crowded_papers, matched, messy_papers, papers_of }
 
 fn written(line: Line, kind: Kind) -> List<Text> {
   line.references.map(each => each.as_written).filter(text => text.starts_with(kind.name))
@@ -109,6 +109,96 @@ test "as many units as possible follow a reference from one line to the other" (
   }
 }
 
+// Returns the chain of each delivered unit.
+fn unit_chains(papers: Paperwork) -> List<Chain> {
+  matching.find_lots(papers).flat_map(lot => List.filled(lot.units, lot.chain))
+}
+
+fn is_direct(lines: [Line], unit: Chain, partner: Size?) -> Bool {
+  partner is some(line) and is_cited(lines[unit.delivery], lines[line])
+}
+
+// Whether a unit's link to `partner` would be stated through a third document.
+fn is_indirect(lines: [Line], unit: Chain, partner: Line) -> Bool {
+  delivery = lines[unit.delivery]
+  if is_contradicted(delivery, partner) { return false }
+  match if partner.document.kind == :order { unit.invoice } else { unit.order } {
+    some(third) => is_cited(lines[third], delivery) and is_cited(lines[third], partner)
+    none => cite_one_order(delivery, partner)
+  }
+}
+
+// Counts one unit's link: as a direct one, as one through a third document, or as both.
+fn tally(lines: [Line], unit: Chain, partner: Size) -> (Int, Int) {
+  direct = if is_direct(lines, unit, partner) { 1 } else { 0 }
+  (direct, if is_indirect(lines, unit, lines[partner]) { 1 } else { 0 })
+}
+
+// Tries every line that has a unit to spare, and no line, for each unit.
+fn best_tally(lines: [Line], units: [Chain], edit spare: List<Int>) -> (Int, Int) {
+  unit = units.first() else return (0, 0)
+  var best = best_tally(lines, units[1..], edit spare)
+  for partner in 0..lines.size {
+    if spare[partner] == 0 { continue }
+    own = tally(lines, unit, partner)
+    if own == (0, 0) { continue }
+    spare[partner] -= 1
+    rest = best_tally(lines, units[1..], edit spare)
+    spare[partner] += 1
+    total = (own.0 + rest.0, own.1 + rest.1)
+    if total > best { best = total }
+  }
+
+  best
+}
+
+// Whether no other choice of partners on one side follows more references. The papers are for one
+// item. The other side stays as it is, and so do the units that are `is_pinned`.
+fn has_most_stated(papers: Paperwork, side: Side, is_pinned: fn(Chain) -> Bool) -> Bool {
+  kind = if side == :left { Kind.order } else { Kind.invoice }
+  var spare = papers.lines.map(line => if line.kind() == kind { Int(line.quantity) } else { 0 })
+  var free = List<Chain>(), found = (0, 0)
+  for unit in unit_chains(papers) {
+    if not is_pinned(unit) { free.push(unit) }
+    partner = (if side == :left { unit.order } else { unit.invoice }) else continue
+    own = tally(papers.lines, unit, partner)
+    if is_pinned(unit) { spare[partner] -= 1 } else { found = (found.0 + own.0, found.1 + own.1) }
+  }
+
+  found == best_tally(papers.lines, free, edit spare)
+}
+
+test "as many units as possible follow references through a third document" (seed: u64) {
+  var rng = random.new(seed)
+  for _ in 0..50 {
+    papers = crowded_papers(edit rng)
+    expect has_most_stated(papers, :right, _ => false)
+
+    // Moving a named order could untie its unit's invoice.
+    expect has_most_stated(papers, :left, unit => is_direct(papers.lines, unit, unit.order))
+  }
+}
+
+test "exactly the units that the papers state are on solid links" (seed: u64) {
+  var rng = random.new(seed)
+  for papers in [messy_papers(edit rng), crowded_papers(edit rng)] {
+    var expected = Map<(Size, Size, Bool), Int>()
+    for unit in unit_chains(papers) {
+      if unit.order is some(order) {
+        expected.increment((order, unit.delivery, tally(papers.lines, unit, order) != (0, 0)))
+      }
+
+      if unit.invoice is some(invoice) {
+        expected.increment((unit.delivery, invoice, tally(papers.lines, unit, invoice) != (0, 0)))
+      }
+    }
+
+    links = matched(papers).links
+    expect links.size == expected.size
+    expect links.all(link => expected.get((link.left, link.right, link.is_stated)) == link.units)
+  }
+}
+
 test "a line that says nothing hangs only if nothing is left for it" (seed: u64) {
   var rng = random.new(seed)
   papers = messy_papers(edit rng)
@@ -146,9 +236,12 @@ fn sometimes(text: Str, edit rng: random.Rng) -> Text {
 
 test "an honest supplier's papers leave nothing hanging" (seed: u64) {
   var rng = random.new(seed)
-  rows = honest_rows(edit rng)
-  result = matched(papers_of(rows))
-  expect Gap.all.map(gap => result.total(gap)) == [0, 0, 0, 0]
+
+  // A poor order of goals may raise a false alarm in only one set of papers in a thousand.
+  for _ in 0..50 {
+    result = matched(papers_of(honest_rows(edit rng)))
+    expect Gap.all.map(gap => result.total(gap)) == [0, 0, 0, 0]
+  }
 }
 
 test "units that are billed a second time always show as never arrived" (seed: u64) {

@@ -38,6 +38,28 @@ pub fn messy_papers(edit rng: random.Rng) -> Paperwork {
   papers_of(rows)
 }
 
+// One item on up to three documents of each kind, so that references compete for a few units.
+pub fn crowded_papers(edit rng: random.Rng) -> Paperwork {
+  var rows = ""
+  document_count = 2 + rng.below(2)
+  for kind in Kind.all {
+    for number in 0..document_count {
+      if rng.below(8) == 0 { continue }
+      rows.add("{kind.name},{kind.name}{number},pen,{1 + rng.below(5) / 4}")
+      for other in Kind.all {
+        rows.add(",")
+        one_in = if Int(other) < Int(kind) { 2 } else { 8 }
+        if other == kind or rng.below(one_in) != 0 { continue }
+        for _ in 0..=rng.below(2) { rows.add("{other.name}{rng.below(document_count)};") }
+      }
+
+      rows.add("\n")
+    }
+  }
+
+  papers_of(rows)
+}
+
 pub fn matched(papers: Paperwork) -> Ledger {
   matching.to_ledger(papers, matching.find_lots(papers))
 }

@@ -1,6 +1,6 @@
 #!/usr/bin/env python3
 """Draws large generated papers with $PROGRAM, and audits the SVG as a reader would: by the text
-that's shown, and by which rows the wires touch."""
+that's shown, by which rows the wires touch, and by which wires the style sheet dashes."""
 import bisect
 import collections
 import os
@@ -11,85 +11,236 @@ import xml.etree.ElementTree as xml
 
 SVG = "{http://www.w3.org/2000/svg}"
 
+Row = collections.namedtuple("Row", "kind document line item quantity order_ref delivery_ref")
+Wire = collections.namedtuple("Wire", "left right units is_dashed")
+Stub = collections.namedtuple("Stub", "row units label")
+Verdict = collections.namedtuple("Verdict", "urgency style mark heading")
 
-def generate(order_lines, item_count, max_quantity):
-    """Returns rows with partial deliveries, lost boxes and missing references."""
+AGREES = Verdict(0, "agrees", "✓", "all quantities agree")
+UNMATCHED = Verdict(1, "unmatched", "≠", "some units are unmatched")
+NEVER_ARRIVED = Verdict(2, "never_arrived", "!", "something is billed but never arrived")
+
+# What a stub says on each side that faces a column.
+LABELS = {
+    ("order", "right"): "not delivered",
+    ("delivery", "left"): "not ordered",
+    ("delivery", "right"): "not billed",
+    ("invoice", "left"): "billed, never arrived",
+}
+
+
+def generate(order_lines, item_count, max_quantity, spread):
+    """Returns rows with partial deliveries, lost lines and missing references. An order comes in up
+    to `spread` boxes, which it shares with the next orders."""
     rng = random.Random(1)
-    rows = []
+    rows, line_counts = [], collections.Counter()
 
-    def sometimes(reference):
-        return reference if rng.random() < 0.6 else ""
+    def add(kind, document, item, quantity, *references):
+        if rng.random() < (0.05 if kind == "delivery" else 0.02):
+            return
+        line_counts[document] += 1
+        kept = [reference if rng.random() < 0.6 else "" for reference in references]
+        rows.append(Row(kind, document, line_counts[document], item, quantity, *kept))
 
     for at in range(order_lines):
         item, quantity = f"<{rng.randrange(item_count)}&>", rng.randint(1, max_quantity)
         order = f"PO-{at // 4}"
-        rows.append(("order", order, item, quantity, "", ""))
+        add("order", order, item, quantity, "", "")
         first = rng.choice([quantity, rng.randint(0, quantity)])
         for part in (first, quantity - first):
-            box = at // 4 + rng.randrange(3)
-            note = f"DN-{box}"
-            if rng.random() < 0.95:
-                rows.append(("delivery", note, item, part, sometimes(order), ""))
-            rows.append(("invoice", f"INV-{box // 2}", item, part, sometimes(order), sometimes(note)))
+            box = at // 4 + rng.randrange(spread)
+            add("delivery", f"DN-{box}", item, part, order, "")
+            add("invoice", f"INV-{box // 2}", item, part, order, f"DN-{box}")
     return rows
 
 
+def classes(element):
+    return element.get("class", "").split()
+
+
 def groups(element, name):
-    return [g for g in element.iter(SVG + "g") if name in g.get("class", "").split()]
+    return [g for g in element.findall(SVG + "g") if name in classes(g)]
 
 
 def texts(element):
     return [text.text for text in element.findall(SVG + "text")]
 
 
-def count_in(label):
-    return int(label.split()[0].replace(",", ""))
+def split_count(text):
+    """Splits a text such as "1,200 not billed" into its number and the rest."""
+    count, _, rest = text.partition(" ")
+    return int(count.replace(",", "")), rest
 
 
-def audit_panel(panel):
-    """Checks one cluster, and returns the (document, item, quantity) of each of its rows."""
-    lines, edges, attached = [], collections.defaultdict(list), collections.Counter()
-    for card in groups(panel, "card"):
-        for row in groups(card, "row"):
-            box = row.find(SVG + "rect")
+def path_numbers(group):
+    return [int(number) for number in re.findall(r"-?\d+", group.findall(SVG + "path")[-1].get("d"))]
+
+
+def verdict_of(labels):
+    if "billed, never arrived" in labels:
+        return NEVER_ARRIVED
+    return UNMATCHED if labels else AGREES
+
+
+def dashed_class(page):
+    """Returns the one class that the style sheet dashes the wires of."""
+    (selector,) = re.findall(r"(.*) \{.*stroke-dasharray: [1-9]\d* [1-9]", page.find(SVG + "style").text)
+    return re.fullmatch(r"\.(\w+) \.wire", selector)[1]
+
+
+def is_dashed(link, dashed):
+    return dashed in classes(link) and "wire" in classes(link.findall(SVG + "path")[-1])
+
+
+class Panel:
+    """What one cluster shows. `supplied` has each Row by its document and line number."""
+
+    def __init__(self, element, supplied, dashed):
+        self.heading, body = element.findall(SVG + "g")
+        self.documents, self.rows, self.wires, self.stubs = [], [], [], []
+        self.signs = {}  # each row's style and mark
+        self.edges = collections.defaultdict(list)
+        self.attached = collections.Counter()
+        for card in groups(body, "card"):
+            self.read_card(card, supplied)
+        for spans in self.edges.values():
+            spans.sort()
+        for link in groups(body, "link"):
+            self.read_link(link, dashed)
+        for stub in groups(body, "stub"):
+            self.read_stub(stub)
+
+    def read_card(self, card, supplied):
+        self.documents.append(texts(card)[0])
+        for group in groups(card, "row"):
+            number, item, amount = texts(group)[:3]
+            quantity, mark = split_count(amount)
+            row = supplied[texts(card)[0], int(number)]
+            assert (item, quantity) == (row.item, row.quantity), row
+            self.rows.append(row)
+            self.signs[row] = (classes(group)[1], mark)
+
+            box = group.find(SVG + "rect")
             x, y, width, height = (int(box.get(name)) for name in ("x", "y", "width", "height"))
-            _, item, quantity = texts(row)[:3]
-            edges[x].append((y, y + height, len(lines), "left"))
-            edges[x + width].append((y, y + height, len(lines), "right"))
-            lines.append((texts(card)[0], item, count_in(quantity)))
-    for spans in edges.values():
-        spans.sort()
+            self.edges[x].append((y, y + height, row, "left"))
+            self.edges[x + width].append((y, y + height, row, "right"))
 
-    def attach(x, y, label):
-        top, bottom, line, side = edges[x][bisect.bisect(edges[x], (y,)) - 1]
-        assert top < y < bottom, f"{label} touches no row"
-        attached[line, side] += count_in(label)
-        return lines[line]
+    def attach(self, x, y, units):
+        top, bottom, row, side = self.edges[x][bisect.bisect(self.edges[x], (y,)) - 1]
+        assert top < y < bottom and units > 0, (row, units)
+        self.attached[row, side] += units
+        return row, side
 
-    for link in groups(panel, "link"):
-        path = [int(number) for number in re.findall(r"-?\d+", link.find(SVG + "path").get("d"))]
+    def read_link(self, link, dashed):
+        path = path_numbers(link)
         left_count, right_count = texts(link)
-        left, right = attach(path[0], path[1], left_count), attach(path[-1], path[-2], right_count)
-        assert left_count == right_count and left[1] == right[1], (left, right)
-    for stub in groups(panel, "stub"):
-        x, y, _ = (int(number) for number in re.findall(r"-?\d+", stub.find(SVG + "path").get("d")))
-        document, _, _ = attach(x, y, texts(stub)[0])
-        assert texts(stub)[0].endswith("billed, never arrived") == document.startswith("INV")
+        units, _ = split_count(left_count)
+        left, _ = self.attach(path[0], path[1], units)
+        right, _ = self.attach(path[-1], path[-2], units)
+        assert left_count == right_count and left.item == right.item, (left, right)
+        assert (left.kind, right.kind) in [("order", "delivery"), ("delivery", "invoice")], (left, right)
+        self.wires.append(Wire(left, right, units, is_dashed(link, dashed)))
 
-    for at, (document, _, quantity) in enumerate(lines):
-        assert attached[at, "left"] == (0 if document.startswith("PO") else quantity), lines[at]
-        assert attached[at, "right"] == (0 if document.startswith("INV") else quantity), lines[at]
-    return lines
+    def read_stub(self, stub):
+        x, y, _ = path_numbers(stub)
+        units, label = split_count(texts(stub)[0])
+        row, side = self.attach(x, y, units)
+        assert label == LABELS[row.kind, side] and classes(stub)[1] == verdict_of([label]).style, row
+        self.stubs.append(Stub(row, units, label))
+
+    def verdict(self):
+        return verdict_of([stub.label for stub in self.stubs])
+
+
+def audit_rows(panel):
+    """Each row adds up on each side, and is marked by its stubs."""
+    labels = collections.defaultdict(list)
+    for stub in panel.stubs:
+        labels[stub.row].append(stub.label)
+    for row in panel.rows:
+        for side in ("left", "right"):
+            assert panel.attached[row, side] == (row.quantity if (row.kind, side) in LABELS else 0), row
+        verdict = verdict_of(labels[row])
+        assert panel.signs[row] == (verdict.style, verdict.mark), row
+
+
+def audit_dashes(wires):
+    """A wire is solid just where the references state it, and never goes against one."""
+    # Invoices that name a delivery note and an order state which order that many units came for.
+    vouched = collections.defaultdict(collections.Counter)
+    solid, guessed = collections.Counter(), collections.Counter()
+    for wire in wires:
+        left, right = wire.left, wire.right
+        if right.kind == "invoice":
+            assert right.delivery_ref in ("", left.document), wire
+            names_same_order = right.order_ref != "" and right.order_ref == left.order_ref
+            assert wire.is_dashed == (right.delivery_ref == "" and not names_same_order), wire
+            if right.delivery_ref and right.order_ref:
+                vouched[left][right.order_ref] += wire.units
+        elif right.order_ref:
+            assert right.order_ref == left.document and not wire.is_dashed, wire
+        elif wire.is_dashed:
+            guessed[right] += wire.units
+        else:
+            solid[right, left.document] += wire.units
+
+    for (delivery, order), units in solid.items():
+        assert units <= vouched[delivery][order], delivery
+    for delivery, units in guessed.items():
+        assert units <= delivery.quantity - sum(vouched[delivery].values()), delivery
+
+
+def audit_headings(panels):
+    """Each cluster is headed by its worst stub, and the most urgent come first."""
+    verdicts = [panel.verdict() for panel in panels]
+    assert verdicts == sorted(verdicts, reverse=True), "the clusters are out of order"
+    for number, (panel, verdict) in enumerate(zip(panels, verdicts), start=1):
+        assert texts(panel.heading) == [f"Cluster {number}: {verdict.heading}"], texts(panel.heading)
+        assert classes(panel.heading) == [verdict.style], texts(panel.heading)
+
+
+def audit_header(page, panels, rows):
+    """The top of the page adds up what's below it, and its key tells the two wires apart."""
+    totals = collections.Counter()
+    for stub in (stub for panel in panels for stub in panel.stubs):
+        totals[stub.label] += stub.units
+    shown = [(*split_count(texts(pill)[0]), classes(pill)[1]) for pill in groups(page, "stub")]
+    expected = [(units, label, verdict_of([label]).style) for label, units in totals.items()]
+    assert sorted(shown) == sorted(expected), (shown, expected)
+
+    _, summary, *captions = texts(page)
+    counts = [int(number.replace(",", "")) for number in re.findall(r"\d[\d,]*", summary)]
+    assert counts == [len(rows), len({row.document for row in rows}), len(panels)], summary
+    assert summary.endswith("Unmatched units in all:" if totals else "No units are unmatched."), summary
+
+    dashes = [is_dashed(link, dashed_class(page)) for link in groups(page, "link")]
+    assert list(zip(captions, dashes)) == [("stated by a reference", False), ("inferred, so check it", True)]
 
 
 def audit(rows):
-    header = ("kind", "document", "item", "quantity", "order_ref", "delivery_ref")
-    text = "".join(",".join(map(str, row)) + "\n" for row in [header] + rows)
+    """Checks the picture of these rows, and returns its panels."""
+    text = "".join(",".join(map(str, row)) + "\n" for row in [Row._fields] + rows)
     output = subprocess.run([os.environ["PROGRAM"]], input=text.encode(), stdout=subprocess.PIPE, check=True)
-    panels = [g for g in xml.fromstring(output.stdout).findall(SVG + "g") if g.get("transform")]
-    drawn = [line for panel in panels for line in audit_panel(panel)]
-    assert sorted(drawn) == sorted(row[1:4] for row in rows), "the rows aren't those supplied"
+    page = xml.fromstring(output.stdout)
+    supplied, dashed = {(row.document, row.line): row for row in rows}, dashed_class(page)
+    panels = [Panel(g, supplied, dashed) for g in page.findall(SVG + "g") if g.get("transform")]
+
+    assert sorted(row for panel in panels for row in panel.rows) == sorted(rows), "a row isn't drawn once"
+    cards = [document for panel in panels for document in panel.documents]
+    assert len(cards) == len(set(cards)), "a document is drawn twice"
+    for panel in panels:
+        audit_rows(panel)
+        audit_dashes(panel.wires)
+    audit_headings(panels)
+    audit_header(page, panels, rows)
+    return panels
 
 
-audit(generate(order_lines=4000, item_count=300, max_quantity=60))
-audit(generate(order_lines=600, item_count=1, max_quantity=999_999_999_999))
+audit(generate(order_lines=4000, item_count=300, max_quantity=60, spread=3))
+audit(generate(order_lines=600, item_count=1, max_quantity=999_999_999_999, spread=3))
+
+small_clusters = audit(generate(order_lines=800, item_count=100_000, max_quantity=2000, spread=1))
+assert {panel.verdict() for panel in small_clusters} == {AGREES, UNMATCHED, NEVER_ARRIVED}
+
+(in_order,) = audit([Row(kind, kind, 1, "pen", 5, "", "") for kind in ("order", "delivery", "invoice")])
+assert in_order.verdict() == AGREES

@@ -1,6 +1,7 @@
 // Shares out supplies among demands for the best total score. This is the transportation problem,
 // solved by successive shortest paths. The graph library's min_cost_flow won't do, since its one
 // 32-bit cost can't put several goals in strict order.
+part proofs/allocation_units
 
 // The score of each unit that's paired, with the most important goal first. No gain in a later
 // goal makes up for a loss in an earlier one. A unit that isn't paired scores zero.
@@ -22,6 +23,14 @@ fn zero<n>() -> Score<n> { Score { goals: [0; n] } }
 
 pub data Share { demand: Size, supply: Size, units: Int }
 
+pub spec fn given_to(shares: [Share], demand: Int) -> Int {
+  shares.sum(share => if share.demand == demand { share.units } else { 0 })
+}
+
+pub spec fn taken_from(shares: [Share], supply: Int) -> Int {
+  shares.sum(share => if share.supply == supply { share.units } else { 0 })
+}
+
 // `score` takes a demand and a supply, and returns none if they mustn't be paired. Between equal
 // choices, the earlier demands are served, and from the earlier supplies.
 pub fn allocate<n>(
@@ -29,6 +38,23 @@ pub fn allocate<n>(
   supplies: [Int],
   score: fn(Size, Size) -> Score<n>?,
 ) -> List<Share> {
+  require every wanted in demands { wanted >= 0 }
+  require every offered in supplies { offered >= 0 }
+
+  // Only pairs that are allowed get units, and nobody gives or gets too many.
+  claim every share in result {
+    share.units > 0
+      and share.demand < demands.size
+      and share.supply < supplies.size
+      and score(share.demand, share.supply) is not none
+  }
+
+  claim every demand, wanted in demands { given_to(result, demand) <= wanted }
+  claim every supply, offered in supplies { taken_from(result, supply) <= offered }
+  claim every later, share in result {
+    every at in 0..later { result[at].demand <= share.demand }
+  }
+
   var market = Market<n> {
     spare: copy supplies,
     held: List.filled(supplies.size, Map<Size, Int>()),
@@ -37,20 +63,64 @@ pub fn allocate<n>(
   }
 
   for demand, wanted in demands {
+    invariant market.is_sound(score), market.stocks(supplies), market.surplus.size == demands.size
+    invariant every other, most in demands {
+      held_by(market.held, other) <= if other < demand { most } else { 0 }
+    }
+
     var unplaced = wanted
     while unplaced > 0 {
+      invariant market.is_sound(score), market.stocks(supplies), market.surplus.size == demands.size
+      invariant unplaced >= 0, held_by(market.held, demand) + unplaced <= wanted
+      invariant every other, most in demands {
+        other == demand or held_by(market.held, other) <= if other < demand { most } else { 0 }
+      }
+
       search = market.search(demand, score)
       market.reprice(search)
       unplaced -= market.move_units(search, unplaced)
     }
   }
 
-  var shares = List<Share>()
-  for supply, holders in market.held {
-    for demand, units in holders { shares.push(Share { demand, supply, units }) }
+  list_shares(market.held).sorted_by(share => (share.demand, share.supply))
+}
+
+fn list_shares(held: [Map<Size, Int>]) -> List<Share> {
+  claim every share in result {
+    share.supply < held.size and held[share.supply].get(share.demand) == share.units
   }
 
-  shares.sorted_by(share => (share.demand, share.supply))
+  claim every demand: Size { given_to(result, demand) == held_by(held, demand) }
+  claim every supply, holders in held { taken_from(result, supply) == total(holders) }
+
+  var shares = List<Share>()
+  for supply, holders in held {
+    invariant every share in shares {
+      share.supply < supply and held[share.supply].get(share.demand) == share.units
+    }
+
+    invariant every demand: Size { given_to(shares, demand) == held_by(held[..supply], demand) }
+    invariant every other in 0..held.size {
+      taken_from(shares, other) == if other < supply { total(held[other]) } else { 0 }
+    }
+
+    shares.append(shares_of(supply, holders))
+  }
+
+  shares
+}
+
+fn shares_of(supply: Size, holders: Map<Size, Int>) -> List<Share> {
+  claim every share in result {
+    share.supply == supply and holders.get(share.demand) == share.units
+  }
+
+  claim every demand: Size { given_to(result, demand) == (holders.get(demand) else 0) }
+  claim every other: Int {
+    taken_from(result, other) == if other == supply { total(holders) } else { 0 }
+  }
+
+  holders.map((demand, units) => Share { demand, supply, units })
 }
 
 // `held` has the units that each demand holds of a supply. The prices and surpluses show that this
@@ -83,6 +153,9 @@ type Search<n> {
 
 // Finds the cheapest way to place more of a demand's units, by Dijkstra's algorithm.
 fn Market.search<n>(self, start: Size, score: fn(Size, Size) -> Score<n>?) -> Search<n> {
+  proved require @is_sound(score), start < @surplus.size
+  claim result.start == start, result.is_tree(self, score)
+
   var search = Search<n> {
     start,
     to_demand: Map(),
@@ -95,6 +168,8 @@ fn Market.search<n>(self, start: Size, score: fn(Size, Size) -> Score<n>?) -> Se
   @visit(edit search, start, Step { loss: zero<n>(), count: 0, from: 0 }, score)
 
   while @nearest_supply(search) is some((supply, step)) and step.loss.goals < search.loss.goals {
+    invariant search.start == start, search.is_tree(self, score)
+
     if @spare[supply] > 0 {
       search.ending = :supply(supply)
       search.loss = step.loss
@@ -103,6 +178,9 @@ fn Market.search<n>(self, start: Size, score: fn(Size, Size) -> Score<n>?) -> Se
 
     search.is_settled[supply] = true
     for holder, _ in @held[supply] {
+      invariant search.start == start, search.is_tree(self, score)
+      invariant search.is_settled[supply], search.to_supply[supply] == step
+
       if search.to_demand.has(holder) { continue }
       @visit(edit search, holder, Step { ..step, from: supply }, score)
     }
@@ -119,6 +197,9 @@ fn Market.visit<n>(
   arrival: Step<n>,
   score: fn(Size, Size) -> Score<n>?,
 ) {
+  proved require search.to_supply.size == @price.size, search.is_settled.size == @price.size
+  claim search.has_visited(old search, demand, arrival, score)
+
   search.to_demand[demand] = arrival
   loss_if_short = arrival.loss.plus(@surplus[demand])
   is_later = search.ending is :demand(other) and demand > other
@@ -139,6 +220,12 @@ fn Market.visit<n>(
 // Among equal losses, a spare supply ends the search at once. Otherwise the shorter path goes
 // first, which keeps the number of searches from growing with the quantities.
 fn Market.nearest_supply<n>(self, search: Search<n>) -> (Size, Step<n>)? {
+  claim if result is some((supply, step)) {
+    supply < search.to_supply.size
+      and search.is_settled.get(supply) == false
+      and search.to_supply[supply] == step
+  }
+
   var nearest: (Size, Step<n>)? = none
   for supply, reached in search.to_supply {
     if search.is_settled[supply] { continue }
@@ -172,8 +259,15 @@ type Move { demand: Size, supply: Size, is_taking: Bool }
 
 // Returns the path's moves, from its end back to its start.
 fn Search.moves<n>(self) -> List<Move> {
+  proved require @has_counts()
+  claim @is_path(result), @place_after(result, result.size) == :demand(@start)
+
   var moves = List<Move>(), place = @ending
   loop {
+    invariant @is_path(moves), @place_after(moves, moves.size) == place
+    invariant @depth(place) == @depth(@ending) - moves.size
+    invariant if place is :supply(supply) { place == @ending or @is_settled.get(supply) == true }
+
     match place {
       :supply(supply) => {
         step = @to_supply[supply] else panic("a path only has supplies that were reached")
@@ -192,22 +286,76 @@ fn Search.moves<n>(self) -> List<Move> {
 
 // Moves as many units along the path as it allows, and returns how many that was.
 fn Market.move_units<n>(edit self, search: Search<n>, wanted: Int) -> Int {
+  proved require @is_positive(), search.has_counts(), wanted > 0
+  proved require search.to_supply.size == @spare.size
+  proved require if search.ending is :supply(supply) { supply < @spare.size and @spare[supply] > 0 }
+  claim 0 < result <= wanted
+  claim @has_traded(old self, search)
+  claim every demand: Size {
+    held_by(@held, demand)
+      == held_by(old @held, demand)
+        + flow(:demand(demand), search.ending, :demand(search.start), result)
+  }
+
+  claim every supply, spare in @spare {
+    spare
+      == (old @spare)[supply] + flow(:supply(supply), search.ending, :demand(search.start), result)
+  }
+
   moves = search.moves()
   var units = wanted
   if search.ending is :supply(supply) { units = min(units, @spare[supply]) }
-  for move in moves {
+  for at, move in moves {
+    invariant 0 < units <= wanted, if search.ending is :supply(supply) { units <= @spare[supply] }
+    invariant every done in 0..at { @can_make(moves[done], units) }
+
     if move.is_taking { continue }
     held = @held[move.supply].get(move.demand) else panic("only a holder gives units up")
     units = min(units, held)
   }
 
-  for move in moves {
-    change = if move.is_taking { units } else { -units }
-    @spare[move.supply] -= change
-    edit holders = @held[move.supply]
-    holders.get_or_insert(move.demand, 0) += change
-    if holders.get(move.demand) == 0 { _ = holders.swap_remove(move.demand) }
+  for at, move in moves {
+    spec reached = search.place_after(moves, at)
+
+    invariant @has_traded(old self, search)
+    invariant every later in at..moves.size { @can_make(moves[later], units) }
+    invariant every demand: Size {
+      held_by(@held, demand)
+        == held_by(old @held, demand) + flow(:demand(demand), search.ending, reached, units)
+    }
+
+    invariant every supply, spare in @spare {
+      spare == (old @spare)[supply] + flow(:supply(supply), search.ending, reached, units)
+    }
+
+    @hand_over(move.demand, move.supply, if move.is_taking { units } else { -units })
   }
 
   units
+}
+
+fn Market.hand_over<n>(edit self, demand: Size, supply: Size, change: Int) {
+  proved require supply < @held.size, supply < @spare.size
+  claim @spare == (old @spare).with_item_at(supply, (old @spare)[supply] - change)
+  claim @held.size == old @held.size
+  claim every other, holders in @held {
+    total(holders) == total((old @held)[other]) + if other == supply { change } else { 0 }
+  }
+
+  claim every other: Size {
+    held_by(@held, other) == held_by(old @held, other) + if other == demand { change } else { 0 }
+  }
+
+  spec units = ((old @held)[supply].get(demand) else 0) + change
+  claim if units == 0 { not @held[supply].has(demand) } else { @held[supply].get(demand) == units }
+  claim every at, holders in @held {
+    every other: Size {
+      (at == supply and other == demand) or holders.get(other) == (old @held)[at].get(other)
+    }
+  }
+
+  @spare[supply] -= change
+  edit holders = @held[supply]
+  holders.get_or_insert(demand, 0) += change
+  if holders.get(demand) == 0 { _ = holders.swap_remove(demand) }
 }

@@ -1,19 +1,25 @@
 // Shares out supplies among demands for the best total score. This is the transportation problem,
 // solved by successive shortest paths. The graph library's min_cost_flow won't do, since its one
 // 32-bit cost can't put several goals in strict order.
-part proofs/allocation_units
+part proofs/allocation_units, proofs/allocation_prices
 
 // The score of each unit that's paired, with the most important goal first. No gain in a later
 // goal makes up for a loss in an earlier one. A unit that isn't paired scores zero.
 pub data Score<n> { goals: [Int; n] }
 
+pub spec fn Score.first<n>(self) -> Int { @goals.get(0) else 0 }
+
 fn Score.plus<n>(self, other: Score<n>) -> Score<n> {
+  claim result.first() == @first() + other.first()
+
   var goals = @goals
   for goal in 0..n { goals[goal] += other.goals[goal] }
   Score { goals }
 }
 
 fn Score.minus<n>(self, other: Score<n>) -> Score<n> {
+  claim result.first() == @first() - other.first()
+
   var goals = @goals
   for goal in 0..n { goals[goal] -= other.goals[goal] }
   Score { goals }
@@ -29,6 +35,11 @@ pub spec fn given_to(shares: [Share], demand: Int) -> Int {
 
 pub spec fn taken_from(shares: [Share], supply: Int) -> Int {
   shares.sum(share => if share.supply == supply { share.units } else { 0 })
+}
+
+// What a pair scores for the first goal.
+pub spec fn points<n>(gain: Score<n>?) -> Int {
+  if gain is some(score) { score.first() } else { 0 }
 }
 
 // `score` takes a demand and a supply, and returns none if they mustn't be paired. Between equal
@@ -55,6 +66,22 @@ pub fn allocate<n>(
     every at in 0..later { result[at].demand <= share.demand }
   }
 
+  // No pair is passed over for others that score less than half as much for the first goal. Either
+  // its demand or its supply is used up by better shares than those.
+  claim every demand, wanted in demands {
+    every supply, offered in supplies {
+      every poor: Size {
+        points(score(demand, supply)) <= 2 * poor
+          or (given_to(result, demand) == wanted and every share in result {
+            share.demand != demand or points(score(share.demand, share.supply)) > poor
+          })
+          or (taken_from(result, supply) == offered and every share in result {
+            share.supply != supply or points(score(share.demand, share.supply)) > poor
+          })
+      }
+    }
+  }
+
   var market = Market<n> {
     spare: copy supplies,
     held: List.filled(supplies.size, Map<Size, Int>()),
@@ -68,6 +95,10 @@ pub fn allocate<n>(
       held_by(market.held, other) <= if other < demand { most } else { 0 }
     }
 
+    invariant market.is_priced(score)
+    invariant every other in 0..demand { market.has_served(other, demands[other], score) }
+    invariant every other in demand..demands.size { market.surplus[other].first() == 0 }
+
     var unplaced = wanted
     while unplaced > 0 {
       invariant market.is_sound(score), market.stocks(supplies), market.surplus.size == demands.size
@@ -76,8 +107,14 @@ pub fn allocate<n>(
         other == demand or held_by(market.held, other) <= if other < demand { most } else { 0 }
       }
 
+      invariant market.is_priced(score), market.has_served(demand, wanted - unplaced, score)
+      invariant every other in 0..demand { market.has_served(other, demands[other], score) }
+      invariant every other in demand + 1..demands.size { market.surplus[other].first() == 0 }
+
       search = market.search(demand, score)
+      spec before = market
       market.reprice(search)
+      proof repricing_opens_the_path(before, market, search, score)
       unplaced -= market.move_units(search, unplaced)
     }
   }
@@ -154,7 +191,8 @@ type Search<n> {
 // Finds the cheapest way to place more of a demand's units, by Dijkstra's algorithm.
 fn Market.search<n>(self, start: Size, score: fn(Size, Size) -> Score<n>?) -> Search<n> {
   proved require @is_sound(score), start < @surplus.size
-  claim result.start == start, result.is_tree(self, score)
+  proved require @is_priced(score)
+  claim result.start == start, result.is_tree(self, score), result.is_shortest(self, score)
 
   var search = Search<n> {
     start,
@@ -168,7 +206,9 @@ fn Market.search<n>(self, start: Size, score: fn(Size, Size) -> Score<n>?) -> Se
   @visit(edit search, start, Step { loss: zero<n>(), count: 0, from: 0 }, score)
 
   while @nearest_supply(search) is some((supply, step)) and step.loss.goals < search.loss.goals {
-    invariant search.start == start, search.is_tree(self, score)
+    invariant search.start == start, search.ending is :demand(_), search.is_tree(self, score)
+    invariant search.has_losses(self, score), search.is_nearest_first(self, score)
+    invariant every settled in 0..@spare.size { search.has_holders(self, settled) }
 
     if @spare[supply] > 0 {
       search.ending = :supply(supply)
@@ -177,12 +217,25 @@ fn Market.search<n>(self, start: Size, score: fn(Size, Size) -> Score<n>?) -> Se
     }
 
     search.is_settled[supply] = true
-    for holder, _ in @held[supply] {
-      invariant search.start == start, search.is_tree(self, score)
+    holders = @held[supply]
+    for holder, _ in holders {
+      invariant search.start == start, search.ending is :demand(_), search.is_tree(self, score)
       invariant search.is_settled[supply], search.to_supply[supply] == step
+      invariant search.has_losses(self, score), search.is_nearest_first(self, score)
+      invariant search.is_farthest(supply)
+      invariant every settled in 0..@spare.size {
+        settled == supply or search.has_holders(self, settled)
+      }
+
+      invariant every other: Size {
+        if holders.has(other) and not _rest.has(other) { search.has_holder(supply, other) }
+      }
 
       if search.to_demand.has(holder) { continue }
-      @visit(edit search, holder, Step { ..step, from: supply }, score)
+      spec before = search
+      arrival = Step { ..step, from: supply }
+      @visit(edit search, holder, arrival, score)
+      proof visiting_a_holder(self, before, search, supply, holder, arrival, score)
     }
   }
 
@@ -198,7 +251,9 @@ fn Market.visit<n>(
   score: fn(Size, Size) -> Score<n>?,
 ) {
   proved require search.to_supply.size == @price.size, search.is_settled.size == @price.size
+  proved require demand < @surplus.size
   claim search.has_visited(old search, demand, arrival, score)
+  claim search.has_relaxed(old search, self, demand, @price.size, score)
 
   search.to_demand[demand] = arrival
   loss_if_short = arrival.loss.plus(@surplus[demand])
@@ -209,6 +264,9 @@ fn Market.visit<n>(
   }
 
   for supply, price in @price {
+    invariant search.has_visited(old search, demand, arrival, score)
+    invariant search.has_relaxed(old search, self, demand, supply, score)
+
     if search.is_settled[supply] { continue }
     gain = score(demand, supply) else continue
     loss = loss_if_short.plus(price).minus(gain)
@@ -224,6 +282,12 @@ fn Market.nearest_supply<n>(self, search: Search<n>) -> (Size, Step<n>)? {
     supply < search.to_supply.size
       and search.is_settled.get(supply) == false
       and search.to_supply[supply] == step
+  }
+
+  claim every supply, reached in search.to_supply {
+    if search.is_settled.get(supply) == false and reached is some(step) {
+      result is some((_, nearest)) and nearest.loss.first() <= step.loss.first()
+    }
   }
 
   var nearest: (Size, Step<n>)? = none
@@ -243,13 +307,26 @@ fn Market.nearest_supply<n>(self, search: Search<n>) -> (Size, Step<n>)? {
 }
 
 fn Market.reprice<n>(edit self, search: Search<n>) {
+  proved require search.to_supply.size == @price.size
+  claim @is_repriced(old self, search)
+
   for supply, reached in search.to_supply {
+    invariant every other, price in @price {
+      price.first()
+        == (old @price)[other].first() + if other < supply { search.rise(other) } else { 0 }
+    }
+
     if search.is_settled[supply] and reached is some(step) {
       @price[supply] = @price[supply].plus(search.loss.minus(step.loss))
     }
   }
 
   for demand, step in search.to_demand {
+    invariant every other, surplus in @surplus {
+      surplus.first()
+        == (old @surplus)[other].first() - if _rest.has(other) { 0 } else { search.fall(other) }
+    }
+
     @surplus[demand] = @surplus[demand].minus(search.loss.minus(step.loss))
   }
 }

@@ -42,6 +42,52 @@ pub spec fn points<n>(gain: Score<n>?) -> Int {
   if gain is some(score) { score.first() } else { 0 }
 }
 
+// If a pair scores more than twice `poor` for the first goal, then either its demand or its supply
+// is used up by shares that score more than `poor`.
+pub spec fn passes_over_no_pair<n>(
+  shares: [Share],
+  demands: [Int],
+  supplies: [Int],
+  score: fn(Size, Size) -> Score<n>?,
+) -> Bool {
+  every demand: Size {
+    every supply: Size {
+      every poor: Size {
+        if demand < demands.size
+            and supply < supplies.size
+            and points(score(demand, supply)) > 2 * poor {
+          serves_well(shares, demand, demands[demand], poor, score)
+            or uses_well(shares, supply, supplies[supply], poor, score)
+        }
+      }
+    }
+  }
+}
+
+pub spec fn serves_well<n>(
+  shares: [Share],
+  demand: Size,
+  wanted: Int,
+  poor: Size,
+  score: fn(Size, Size) -> Score<n>?,
+) -> Bool {
+  given_to(shares, demand) >= wanted and every share in shares {
+    share.demand != demand or points(score(demand, share.supply)) > poor
+  }
+}
+
+pub spec fn uses_well<n>(
+  shares: [Share],
+  supply: Size,
+  offered: Int,
+  poor: Size,
+  score: fn(Size, Size) -> Score<n>?,
+) -> Bool {
+  taken_from(shares, supply) >= offered and every share in shares {
+    share.supply != supply or points(score(share.demand, supply)) > poor
+  }
+}
+
 // `score` takes a demand and a supply, and returns none if they mustn't be paired. Between equal
 // choices, the earlier demands are served, and from the earlier supplies.
 pub fn allocate<n>(
@@ -66,21 +112,7 @@ pub fn allocate<n>(
     every at in 0..later { result[at].demand <= share.demand }
   }
 
-  // No pair is passed over for others that score less than half as much for the first goal. Either
-  // its demand or its supply is used up by better shares than those.
-  claim every demand, wanted in demands {
-    every supply, offered in supplies {
-      every poor: Size {
-        points(score(demand, supply)) <= 2 * poor
-          or (given_to(result, demand) == wanted and every share in result {
-            share.demand != demand or points(score(share.demand, share.supply)) > poor
-          })
-          or (taken_from(result, supply) == offered and every share in result {
-            share.supply != supply or points(score(share.demand, share.supply)) > poor
-          })
-      }
-    }
-  }
+  claim passes_over_no_pair(result, demands, supplies, score)
 
   var market = Market<n> {
     spare: copy supplies,
@@ -119,7 +151,9 @@ pub fn allocate<n>(
     }
   }
 
-  list_shares(market.held).sorted_by(share => (share.demand, share.supply))
+  shares = list_shares(market.held).sorted_by(share => (share.demand, share.supply))
+  proof prices_show_no_pair_is_passed_over(market, shares, demands, supplies, score)
+  shares
 }
 
 fn list_shares(held: [Map<Size, Int>]) -> List<Share> {

@@ -5,10 +5,6 @@ import ./paperwork { Kind, Line, Paperwork, Quantity }
 // A delivery line faces the orders on its left, and the invoices on its right.
 pub type Side = left | right
 
-pub fn Side.opposite(self) -> Side {
-  if self == :left { :right } else { :left }
-}
-
 // `left` and `right` are positions of lines. A link that isn't stated is inferred.
 pub data Link { left: Size, right: Size, units: Quantity, is_stated: Bool }
 

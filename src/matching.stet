@@ -1,74 +1,16 @@
 // Decides which order and which invoice each delivered unit belongs to.
 import time
 import ./allocation { Score }
+import ./chains { Chain, Lot }
 import ./ledger { Ledger, Link, Side }
 import ./paperwork { Line, Paperwork }
-import ./references { Relation, relation, relation_by_orders }
+import ./references { Relation, relation }
 
 // An invoice is often dated before its goods arrive, and an order is sometimes raised afterward.
 const days_of_grace = 14
 
 // One unit on a named link outweighs all the tied units that it could push aside.
 const named_points = 1 << 50
-
-// The lines that some delivered units pass through, by position.
-pub data Chain { order: Size?, delivery: Size, invoice: Size? }
-
-pub data Lot { chain: Chain, units: Int }
-
-fn Chain.partner(self, side: Side) -> Size? {
-  if side == :left { @order } else { @invoice }
-}
-
-fn Chain.with_partner(self, side: Side, partner: Size?) -> Chain {
-  if side == :left { Chain { ..self, order: partner } } else { Chain { ..self, invoice: partner } }
-}
-
-// If the units have no order line, this goes by the orders that their delivery line refers to.
-pub fn Chain.order_to_invoice(self, lines: [Line]) -> Relation {
-  invoice = @invoice else return :open
-  order = @order else return relation_by_orders(lines[@delivery], lines[invoice])
-  relation(lines[order], lines[invoice])
-}
-
-// What the references say about a chain: whether its delivery line names or is named by each
-// partner, and whether the partners agree.
-type Evidence {
-  names_order: Bool,
-  names_invoice: Bool,
-  has_order: Bool,
-  order_to_invoice: Relation,
-}
-
-fn Chain.evidence(self, lines: [Line]) -> Evidence {
-  delivery = lines[@delivery]
-  Evidence {
-    names_order: @order is some(order) and relation(delivery, lines[order]) == :named,
-    names_invoice: @invoice is some(invoice) and relation(delivery, lines[invoice]) == :named,
-    has_order: @order is not none,
-    order_to_invoice: @order_to_invoice(lines),
-  }
-}
-
-fn Evidence.is_named(self, side: Side) -> Bool {
-  if side == :left { @names_order } else { @names_invoice }
-}
-
-// Whether the references tie the delivery line and its partner to the same third document.
-fn Evidence.is_tied(self, side: Side) -> Bool {
-  @order_to_invoice == :named and (@is_named(side.opposite()) or not @has_order)
-}
-
-// An invoice for one order can't take goods that came for another, unless every link is named. Then
-// the papers contradict each other, and no guess is to blame.
-fn Evidence.has_wrong_guess(self) -> Bool {
-  @order_to_invoice == :ruled_out and not (@names_invoice and (@names_order or not @has_order))
-}
-
-// Returns the units whose partner on one side is this line.
-fn units_with(lots: [Lot], side: Side, line: Size) -> Int {
-  lots.sum(lot => if lot.chain.partner(side) == line { lot.units } else { 0 })
-}
 
 // `days` has the date of each line's document, counted from 1970.
 type Matcher { lines: [Line], days: List<Int?> }
@@ -118,15 +60,16 @@ fn Matcher.match_item(self, lines: [Size]) -> List<Lot> {
 
 // Chooses the orders again, except where a delivery line names its order or is named by it.
 fn Matcher.settle_orders(self, lots: [Lot], orders: [Size]) -> List<Lot> {
-  settled = lots.filter(lot => lot.chain.evidence(@lines).names_order)
-  unsettled = lots.filter(lot => not lot.chain.evidence(@lines).names_order)
+  settled = lots.filter(lot => @has_named_order(lot.chain))
+  unsettled = lots.filter(lot => not @has_named_order(lot.chain))
   settled + @attach(unsettled, :final_orders, orders, settled: settled)
 }
 
 // Returns the orders that are named by an invoice line that the trial left short. If a delivery
 // could as well be for one of those, that line may be matched after all.
 fn Matcher.awaited_orders(self, trial: [Lot], orders: [Size], invoices: [Size]) -> List<Size> {
-  short = invoices.filter(invoice => units_with(trial, :right, invoice) < @lines[invoice].quantity)
+  short =
+    invoices.filter(invoice => chains.count_through(trial, invoice) < @lines[invoice].quantity)
 
   orders.filter(order => short.any(invoice => @is_named(order, invoice)))
 }
@@ -144,7 +87,7 @@ fn Matcher.attach(
   is_favored = candidates.map(line => favored.has(line))
   shares = allocation.allocate(
     lots.map(lot => lot.units),
-    candidates.map(line => @lines[line].quantity - units_with(settled, pass.side, line)),
+    candidates.map(line => @lines[line].quantity - chains.count_through(settled, line)),
     (lot, candidate) => @score(lots[lot].chain, pass, candidates[candidate], is_favored[candidate]),
   )
 
@@ -179,15 +122,15 @@ fn without_invoices(lots: [Lot]) -> List<Lot> {
 fn Matcher.score(self, before: Chain, pass: Pass, partner: Size, is_favored: Bool) -> Score<7>? {
   side = pass.side
   if relation(@lines[before.delivery], @lines[partner]) == :ruled_out { return none }
-  evidence = before.with_partner(side, partner).evidence(@lines)
-  if evidence.has_wrong_guess() and not may_overrule(pass, evidence.names_invoice) { return none }
+  evidence = before.with_partner(side, partner).evidence(side, @lines)
+  if evidence.has_wrong_guess and not may_overrule(pass, evidence.is_invoice_named) { return none }
 
   (left, right) = ends(before.delivery, side, partner)
   Score {
     goals: [
-      named_points * point_if(evidence.is_named(side)) + point_if(evidence.is_tied(side)),
+      named_points * point_if(evidence.is_named) + point_if(evidence.is_tied),
       // A guessed order gives way to a reference, but not to make room for another guess.
-      -point_if(side == :right and evidence.has_wrong_guess()),
+      -point_if(side == :right and evidence.has_wrong_guess),
       1,  // Any match is better than a stub.
       points_for(evidence.order_to_invoice),
       point_if(@is_in_sequence(left, right)),
@@ -213,13 +156,19 @@ fn ends(delivery: Size, side: Side, partner: Size) -> (Size, Size) {
 
 // Whether a pass may make a chain that has a wrong guess, because the next pass replaces that
 // guess.
-table may_overrule(pass: Pass, names_invoice: Bool) -> Bool {
+table may_overrule(pass: Pass, is_invoice_named: Bool) -> Bool {
   :trial_orders   | false => true
   :final_invoices | true  => true
   _               | _     => false
 }
 
 fn Matcher.is_named(self, a: Size, b: Size) -> Bool { relation(@lines[a], @lines[b]) == :named }
+
+fn Matcher.has_named_order(self, chain: Chain) -> Bool {
+  claim result == chain.is_named(:left, @lines)
+
+  chain.order is some(order) and @is_named(chain.delivery, order)
+}
 
 fn Matcher.is_in_sequence(self, left: Size, right: Size) -> Bool {
   (some(first), some(second)) = (@days[left], @days[right]) else return true
@@ -230,11 +179,11 @@ fn Matcher.is_in_sequence(self, left: Size, right: Size) -> Bool {
 pub fn to_ledger(papers: Paperwork, lots: [Lot]) -> Ledger {
   var totals = Map<(Size, Size, Bool), Int>()
   for lot in lots {
-    evidence = lot.chain.evidence(papers.lines)
     for side in Side.all {
       partner = lot.chain.partner(side) else continue
       (left, right) = ends(lot.chain.delivery, side, partner)
-      is_stated = evidence.is_named(side) or evidence.is_tied(side)
+      evidence = lot.chain.evidence(side, papers.lines)
+      is_stated = evidence.is_named or evidence.is_tied
       totals.get_or_insert((left, right, is_stated), 0) += lot.units
     }
   }

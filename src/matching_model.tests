@@ -1,7 +1,8 @@
 // Checks the matcher on generated paperwork, against rules that are worked out here unit by unit.
 import random
+import ./chains { Chain }
 import ./ledger { Gap, Side }
-import ./matching { Chain }
+import ./matching
 import ./paperwork { Kind, Line, Paperwork }
 import ./samples { crowded_papers, matched, messy_papers, papers_of }
 

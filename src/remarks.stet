@@ -1,6 +1,6 @@
 // Points out what's odd about the papers themselves, which is often the reason for a stub.
 import unicode
-import ./matching { Lot }
+import ./chains { Lot }
 import ./paperwork { Kind, Paperwork }
 
 type Remark { line: Size, text: Text }

@@ -1,3 +1,4 @@
+import ./matching
 import ./samples { papers_of }
 
 fn remarks_on(rows: Str) -> Text {

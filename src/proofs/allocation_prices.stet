@@ -292,3 +292,50 @@ proof fn repricing_opens_the_path<n>(
 
   claim if search.ending is :demand(demand) { after.surplus_of(demand) == 0 }
 }
+
+// A pair's score is covered by its surplus and its price, so one of those is at least half of it.
+proof fn prices_show_no_pair_is_passed_over<n>(
+  market: Market<n>,
+  shares: [Share],
+  demands: [Int],
+  supplies: [Int],
+  score: fn(Size, Size) -> Score<n>?,
+) {
+  require market.is_priced(score), market.stocks(supplies), market.is_positive()
+  require market.price.size == supplies.size, market.surplus.size == demands.size
+  require every demand: Size {
+    if demand < demands.size { market.has_served(demand, demands[demand], score) }
+  }
+
+  require every share in shares {
+    share.supply < market.held.size and market.held[share.supply].has(share.demand)
+  }
+
+  require every demand: Size { given_to(shares, demand) == held_by(market.held, demand) }
+  require every supply, holders in market.held { taken_from(shares, supply) == total(holders) }
+  claim passes_over_no_pair(shares, demands, supplies, score)
+
+  prove every share in shares {
+    market.is_content(share.demand, score)
+      and market.slack(share.demand, share.supply, score) == 0
+      and market.surplus_of(share.demand) >= 0
+      and market.price_of(share.supply) >= 0
+  }
+
+  prove every demand: Size {
+    every poor: Size {
+      if demand < demands.size
+          and (market.surplus_of(demand) > poor or not market.is_content(demand, score)) {
+        serves_well(shares, demand, demands[demand], poor, score)
+      }
+    }
+  }
+
+  prove every supply: Size {
+    every poor: Size {
+      if supply < supplies.size and market.price_of(supply) > poor {
+        uses_well(shares, supply, supplies[supply], poor, score)
+      }
+    }
+  }
+}

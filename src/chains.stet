@@ -1,0 +1,100 @@
+// Lots of delivered units, the lines that each passes through, and what the papers say about that.
+import ./ledger { Side }
+import ./paperwork { Line }
+import ./references {
+  Relation, are_at_odds, are_named, differ_on_orders, relation, relation_by_orders, share_an_order,
+}
+
+// The lines that some delivered units pass through, by position.
+pub data Chain { order: Size?, delivery: Size, invoice: Size? }
+
+pub data Lot { chain: Chain, units: Int }
+
+pub fn Chain.partner(self, side: Side) -> Size? {
+  if side == :left { @order } else { @invoice }
+}
+
+pub fn Chain.with_partner(self, side: Side, partner: Size?) -> Chain {
+  if side == :left { Chain { ..self, order: partner } } else { Chain { ..self, invoice: partner } }
+}
+
+pub fn Chain.has(self, line: Size) -> Bool {
+  @order == line or @delivery == line or @invoice == line
+}
+
+pub spec fn units_through(lots: [Lot], line: Size) -> Int {
+  lots.sum(lot => if lot.chain.has(line) { lot.units } else { 0 })
+}
+
+pub fn count_through(lots: [Lot], line: Size) -> Int {
+  claim result == units_through(lots, line)
+
+  lots.sum(lot => if lot.chain.has(line) { lot.units } else { 0 })
+}
+
+spec fn line_at(lines: [Line], position: Size?) -> Line? { try lines.get(try position) }
+
+// The delivery line names its partner on this side, or is named by it.
+pub spec fn Chain.is_named(self, side: Side, lines: [Line]) -> Bool {
+  line_at(lines, @delivery) is some(delivery)
+    and line_at(lines, @partner(side)) is some(partner)
+    and are_named(delivery, partner)
+}
+
+// The link on this side is stated through a third document. Both its ends are named with the
+// chain's third line, or there's no order line and both refer to the same order.
+pub spec fn Chain.is_tied(self, side: Side, lines: [Line]) -> Bool {
+  (some(delivery), some(invoice)) =
+    (line_at(lines, @delivery), line_at(lines, @invoice)) else return false
+  order = line_at(lines, @order) else return side == :right and share_an_order(delivery, invoice)
+  are_named(order, invoice) and are_named(delivery, if side == :left { invoice } else { order })
+}
+
+// The invoice is for one order and the goods came for another, and a link that isn't named is to
+// blame. If every link is named, it's the papers that contradict each other.
+pub spec fn Chain.has_wrong_guess(self, lines: [Line]) -> Bool {
+  (some(delivery), some(invoice)) =
+    (line_at(lines, @delivery), line_at(lines, @invoice)) else return false
+  match line_at(lines, @order) {
+    some(order) => are_at_odds(order, invoice)
+      and not (are_named(delivery, order) and are_named(delivery, invoice))
+    none => differ_on_orders(delivery, invoice) and not are_named(delivery, invoice)
+  }
+}
+
+// If the units have no order line, this goes by the orders that their delivery line refers to.
+pub fn Chain.order_to_invoice(self, lines: [Line]) -> Relation {
+  invoice = @invoice else return :open
+  order = @order else return relation_by_orders(lines[@delivery], lines[invoice])
+  relation(lines[order], lines[invoice])
+}
+
+// What the references say about one of a chain's links, and about the chain as a whole.
+pub data Evidence {
+  is_named: Bool,
+  is_tied: Bool,
+  is_invoice_named: Bool,
+  has_wrong_guess: Bool,
+  order_to_invoice: Relation,
+}
+
+pub fn Chain.evidence(self, side: Side, lines: [Line]) -> Evidence {
+  require @partner(side) is not none
+  claim result.is_named == @is_named(side, lines), result.is_tied == @is_tied(side, lines)
+  claim result.is_invoice_named == @is_named(:right, lines)
+  claim result.has_wrong_guess == @has_wrong_guess(lines)
+
+  delivery = lines[@delivery]
+  is_order_named = @order is some(order) and relation(delivery, lines[order]) == :named
+  is_invoice_named = @invoice is some(invoice) and relation(delivery, lines[invoice]) == :named
+  is_order_guessed = @order is not none and not is_order_named
+  order_to_invoice = @order_to_invoice(lines)
+  Evidence {
+    is_named: if side == :left { is_order_named } else { is_invoice_named },
+    is_tied: order_to_invoice == :named
+      and if side == :left { is_invoice_named } else { not is_order_guessed },
+    is_invoice_named,
+    has_wrong_guess: order_to_invoice == :ruled_out and (is_order_guessed or not is_invoice_named),
+    order_to_invoice,
+  }
+}

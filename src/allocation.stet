@@ -95,8 +95,8 @@ pub fn allocate<n>(
   supplies: [Int],
   score: fn(Size, Size) -> Score<n>?,
 ) -> List<Share> {
-  require every wanted in demands { wanted >= 0 }
-  require every offered in supplies { offered >= 0 }
+  proved require every wanted in demands { wanted >= 0 }
+  proved require every offered in supplies { offered >= 0 }
 
   // Only pairs that are allowed get units, and nobody gives or gets too many.
   claim every share in result {

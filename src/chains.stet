@@ -1,6 +1,6 @@
 // Lots of delivered units, the lines that each passes through, and what the papers say about that.
 import ./ledger { Side }
-import ./paperwork { Line }
+import ./paperwork { Kind, Line }
 import ./references {
   Relation, are_at_odds, are_named, differ_on_orders, relation, relation_by_orders, share_an_order,
 }
@@ -30,6 +30,38 @@ pub fn count_through(lots: [Lot], line: Size) -> Int {
   claim result == units_through(lots, line)
 
   lots.sum(lot => if lot.chain.has(line) { lot.units } else { 0 })
+}
+
+pub spec fn kind_on(side: Side) -> Kind {
+  if side == :left { :order } else { :invoice }
+}
+
+// The partner is for the same item, in the column on that side, and no reference rules it out.
+pub spec fn can_link(lines: [Line], delivery: Size, side: Side, partner: Size) -> Bool {
+  delivery < lines.size
+    and partner < lines.size
+    and lines[partner].document.kind == kind_on(side)
+    and lines[partner].item == lines[delivery].item
+    and not are_at_odds(lines[delivery], lines[partner])
+}
+
+pub spec fn Chain.is_sound(self, lines: [Line]) -> Bool {
+  @delivery < lines.size
+    and lines[@delivery].document.kind == :delivery
+    and (if @order is some(order) { can_link(lines, @delivery, :left, order) })
+    and (if @invoice is some(invoice) { can_link(lines, @delivery, :right, invoice) })
+}
+
+// Every unit of a delivery line is in one lot, and no other line has more units in lots than it
+// has.
+pub spec fn accounts_for(lots: [Lot], at: Size, line: Line) -> Bool {
+  units = units_through(lots, at)
+  if line.document.kind == :delivery { units == line.quantity } else { units <= line.quantity }
+}
+
+pub spec fn fit(lots: [Lot], lines: [Line]) -> Bool {
+  (every lot in lots { lot.units > 0 and lot.chain.is_sound(lines) })
+    and every at, line in lines { accounts_for(lots, at, line) }
 }
 
 spec fn line_at(lines: [Line], position: Size?) -> Line? { try lines.get(try position) }

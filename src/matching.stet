@@ -1,9 +1,11 @@
 // Decides which order and which invoice each delivered unit belongs to.
+part proofs/matching_units
+
 import time
-import ./allocation { Score }
-import ./chains { Chain, Lot }
+import ./allocation { Score, Share, given_to, taken_from }
+import ./chains { Chain, Lot, accounts_for, can_link, kind_on, units_through }
 import ./ledger { Ledger, Link, Side }
-import ./paperwork { Line, Paperwork }
+import ./paperwork { Kind, Line, Paperwork }
 import ./references { Relation, relation }
 
 // An invoice is often dated before its goods arrive, and an order is sometimes raised afterward.
@@ -26,11 +28,38 @@ fn Matcher.new(papers: Paperwork) -> Matcher {
 
 // Divides every delivered unit into lots.
 pub fn find_lots(papers: Paperwork) -> List<Lot> {
+  claim chains.fit(result, papers.lines)
+
   matcher = Matcher(papers)
-  var by_item = Map<Text, List<Size>>(), lots = List<Lot>()
-  for at, line in papers.lines { by_item.get_or_insert(line.item, []).push(at) }
-  for _, lines in by_item { lots.append(matcher.match_item(lines)) }
+  by_item = positions_by_item(papers.lines)
+  var lots = List<Lot>()
+  for item, lines in by_item {
+    invariant every lot in lots { lot.units > 0 and lot.chain.is_sound(papers.lines) }
+    invariant every at, line in papers.lines {
+      if _rest.has(line.item) { units_through(lots, at) == 0 } else { accounts_for(lots, at, line) }
+    }
+
+    found = matcher.match_item(item, lines)
+    proof other_items_are_untouched(found, papers.lines, item)
+    lots.append(found)
+  }
+
   lots
+}
+
+fn positions_by_item(lines: [Line]) -> Map<Text, List<Size>> {
+  claim every line in lines { result.has(line.item) }
+  claim every item, positions in result { lists_item(positions, lines, item) }
+
+  var by_item = Map<Text, List<Size>>()
+  for at, line in lines {
+    invariant every done in lines[..at] { by_item.has(done.item) }
+    invariant every item, positions in by_item { lists_item(positions, lines[..at], item) }
+
+    by_item.get_or_insert(line.item, []).push(at)
+  }
+
+  by_item
 }
 
 // Each side is matched twice, since what the papers state about one side depends on the other. The
@@ -43,26 +72,77 @@ table Pass       | side: Side {
   final_orders   | :left
 }
 
-fn Matcher.match_item(self, lines: [Size]) -> List<Lot> {
-  // Undated lines come last.
-  oldest_first = lines.sorted_by(line => @days[line] else Int.max_value())
-  orders = oldest_first.filter(line => @lines[line].kind() == :order)
-  invoices = oldest_first.filter(line => @lines[line].kind() == :invoice)
-  deliveries = oldest_first.filter(line => @lines[line].kind() == :delivery).map(delivery => {
-    Lot { chain: Chain { order: none, delivery, invoice: none }, units: @lines[delivery].quantity }
-  })
+fn Matcher.match_item(self, item: Str, lines: [Size]) -> List<Lot> {
+  proved require lists_item(lines, @lines, item)
+  claim divide(result, @lines, item)
+
+  orders = @column(item, :order, lines)
+  invoices = @column(item, :invoice, lines)
+  deliveries = @whole_lots(@column(item, :delivery, lines))
 
   trial = @attach(deliveries, :trial_invoices, invoices)
-  ordered = @attach(trial, :trial_orders, orders, favored: @awaited_orders(trial, orders, invoices))
-  billed = @attach(without_invoices(ordered), :final_invoices, invoices)
+  awaited = @awaited_orders(trial, orders.lines, invoices.lines)
+  ordered = @attach(trial, :trial_orders, orders, favored: awaited)
+  billed = @attach(@without_invoices(ordered), :final_invoices, invoices)
   @settle_orders(billed, orders)
 }
 
+// The positions of all the lines of one kind for one item, oldest first.
+type Column { item: Str, kind: Kind, lines: List<Size> }
+
+fn Matcher.column(self, item: Str, kind: Kind, lines: [Size]) -> Column {
+  proved require lists_item(lines, @lines, item)
+  claim result.item == item, result.kind == kind, result.is_complete(@lines)
+
+  // Undated lines come last.
+  of_kind = lines.filter(line => @lines[line].kind() == kind)
+  Column { item, kind, lines: of_kind.sorted_by(line => @days[line] else Int.max_value()) }
+}
+
+fn Matcher.whole_lots(self, deliveries: Column) -> List<Lot> {
+  proved require deliveries.kind == :delivery, deliveries.is_complete(@lines)
+  claim divide(result, @lines, deliveries.item)
+
+  var lots = List<Lot>()
+  for done, delivery in deliveries.lines {
+    invariant are_for(lots, @lines, deliveries.item)
+    invariant every at, line in @lines {
+      units_through(lots, at) == if deliveries.lines[..done].has(at) { line.quantity } else { 0 }
+    }
+
+    units = @lines[delivery].quantity
+    if units > 0 {
+      lots.push(Lot { chain: Chain { order: none, delivery, invoice: none }, units })
+    }
+  }
+
+  lots
+}
+
 // Chooses the orders again, except where a delivery line names its order or is named by it.
-fn Matcher.settle_orders(self, lots: [Lot], orders: [Size]) -> List<Lot> {
-  settled = lots.filter(lot => @has_named_order(lot.chain))
-  unsettled = lots.filter(lot => not @has_named_order(lot.chain))
+fn Matcher.settle_orders(self, lots: [Lot], orders: Column) -> List<Lot> {
+  proved require orders.kind == :order,
+    orders.is_complete(@lines),
+    divide(lots, @lines, orders.item)
+  claim divide(result, @lines, orders.item)
+
+  (settled, unsettled) = @by_named_order(lots)
   settled + @attach(unsettled, :final_orders, orders, settled: settled)
+}
+
+// Returns the lots whose order is named, and the others.
+fn Matcher.by_named_order(self, lots: [Lot]) -> (List<Lot>, List<Lot>) {
+  proved require every lot in lots { lot.units > 0 }
+  claim is_split(lots, result.0, result.1, @lines)
+
+  var named = List<Lot>(), others = List<Lot>()
+  for at, lot in lots {
+    invariant is_split(lots[..at], named, others, @lines)
+
+    if @has_named_order(lot.chain) { named.push(lot) } else { others.push(lot) }
+  }
+
+  (named, others)
 }
 
 // Returns the orders that are named by an invoice line that the trial left short. If a delivery
@@ -80,38 +160,140 @@ fn Matcher.attach(
   self,
   lots: [Lot],
   pass: Pass,
-  candidates: [Size],
+  column: Column,
   favored: [Size] = [],
   settled: [Lot] = [],
 ) -> List<Lot> {
+  proved require column.kind == kind_on(pass.side), column.is_complete(@lines)
+  proved require are_for(lots, @lines, column.item)
+  proved require every line in column.lines {
+    units_through(settled, line) <= @lines[line].quantity
+  }
+
+  claim are_for(result, @lines, column.item)
+  claim every at, line in @lines {
+    if column.lines.has(at) {
+      units_through(settled, at) + units_through(result, at) <= line.quantity
+    } else {
+      units_through(result, at) == units_through(lots, at)
+    }
+  }
+
+  candidates = column.lines
   is_favored = candidates.map(line => favored.has(line))
   shares = allocation.allocate(
     lots.map(lot => lot.units),
-    candidates.map(line => @lines[line].quantity - chains.count_through(settled, line)),
+    @spare_units(candidates, settled),
     (lot, candidate) => @score(lots[lot].chain, pass, candidates[candidate], is_favored[candidate]),
   )
 
+  prove every share in shares {
+    can_link(@lines, lots[share.demand].chain.delivery, pass.side, candidates[share.supply])
+  }
+
+  split_lots(lots, pass.side, candidates, shares)
+}
+
+fn Matcher.spare_units(self, candidates: [Size], settled: [Lot]) -> List<Int> {
+  proved require every line in candidates { line < @lines.size }
+  claim result.size == candidates.size
+  claim every at, line in candidates {
+    result[at] == @lines[line].quantity - units_through(settled, line)
+  }
+
+  candidates.map(line => @lines[line].quantity - chains.count_through(settled, line))
+}
+
+// Makes a lot of each share, and of what's left of each lot.
+fn split_lots(lots: [Lot], side: Side, candidates: [Size], shares: [Share]) -> List<Lot> {
+  proved require can_split(lots, side, candidates, shares)
+  claim every part in result {
+    part.units > 0 and is_part(part.chain, lots, side, candidates, shares)
+  }
+
+  claim every at, line in candidates { units_through(result, line) == taken_from(shares, at) }
+  claim every line: Size {
+    candidates.has(line) or units_through(result, line) == units_through(lots, line)
+  }
+
   var parts = List<Lot>(), next = 0
   for at, lot in lots {
+    invariant 0 <= next <= shares.size,
+      every done, share in shares { (done < next) == (share.demand < at) }
+    invariant every part in parts {
+      part.units > 0 and is_part(part.chain, lots, side, candidates, shares)
+    }
+
+    invariant every supply, line in candidates {
+      units_through(parts, line) == taken_from(shares[..next], supply)
+    }
+
+    invariant every line: Size {
+      candidates.has(line) or units_through(parts, line) == units_through(lots[..at], line)
+    }
+
     var rest = lot.units
+    prove given_to(shares[..next], at) == 0
     while shares.get(next) is some(share) and share.demand == at {
-      chain = lot.chain.with_partner(pass.side, candidates[share.supply])
+      invariant 0 <= next <= shares.size, rest == lot.units - given_to(shares[..next], at)
+      invariant every done, other in shares {
+        if done < next { other.demand <= at } else { other.demand >= at }
+      }
+
+      invariant every part in parts {
+        part.units > 0 and is_part(part.chain, lots, side, candidates, shares)
+      }
+
+      invariant every supply, line in candidates {
+        units_through(parts, line) == taken_from(shares[..next], supply)
+      }
+
+      invariant every line: Size {
+        candidates.has(line)
+          or units_through(parts, line)
+            == units_through(lots[..at], line)
+              + if lot.chain.has(line) { lot.units - rest } else { 0 }
+      }
+
+      chain = lot.chain.with_partner(side, candidates[share.supply])
       parts.push(Lot { chain, units: share.units })
       rest -= share.units
       next += 1
     }
 
+    prove every share in shares[next..] { share.demand > at }
+    prove given_to(shares[next..], at) == 0
+    prove rest == lot.units - given_to(shares, at)
     if rest > 0 {
-      parts.push(Lot { chain: lot.chain.with_partner(pass.side, none), units: rest })
+      parts.push(Lot { chain: lot.chain.with_partner(side, none), units: rest })
     }
   }
 
   parts
 }
 
-fn without_invoices(lots: [Lot]) -> List<Lot> {
+fn Matcher.without_invoices(self, lots: [Lot]) -> List<Lot> {
+  proved require every lot in lots { lot.units > 0 and lot.chain.is_sound(@lines) }
+  claim every merged in result {
+    merged.units > 0 and any lot in lots { merged.chain == lot.chain.with_partner(:right, none) }
+  }
+
+  claim every at, line in @lines {
+    line.document.kind == :invoice or units_through(result, at) == units_through(lots, at)
+  }
+
   var merged = Map<Chain, Int>()
-  for lot in lots {
+  for done, lot in lots {
+    invariant every chain, units in merged {
+      units > 0 and any source in lots { chain == source.chain.with_partner(:right, none) }
+    }
+
+    invariant every at, line in @lines {
+      line.document.kind == :invoice
+        or merged.entry_list().sum(entry => if entry.key.has(at) { entry.value } else { 0 })
+          == units_through(lots[..done], at)
+    }
+
     merged.get_or_insert(lot.chain.with_partner(:right, none), 0) += lot.units
   }
 
@@ -120,6 +302,12 @@ fn without_invoices(lots: [Lot]) -> List<Lot> {
 
 // Ranks a partner for one side of a chain, or returns none if the references forbid it.
 fn Matcher.score(self, before: Chain, pass: Pass, partner: Size, is_favored: Bool) -> Score<7>? {
+  claim if result is not none {
+    before.delivery < @lines.size
+      and partner < @lines.size
+      and not references.are_at_odds(@lines[before.delivery], @lines[partner])
+  }
+
   side = pass.side
   if relation(@lines[before.delivery], @lines[partner]) == :ruled_out { return none }
   evidence = before.with_partner(side, partner).evidence(side, @lines)

@@ -37,6 +37,12 @@ pub spec fn taken_from(shares: [Share], supply: Int) -> Int {
   shares.sum(share => if share.supply == supply { share.units } else { 0 })
 }
 
+pub spec fn are_by_demand(shares: [Share]) -> Bool {
+  every later, share in shares {
+    every at in 0..later { shares[at].demand <= share.demand }
+  }
+}
+
 // What a pair scores for the first goal.
 pub spec fn points<n>(gain: Score<n>?) -> Int {
   if gain is some(score) { score.first() } else { 0 }
@@ -108,10 +114,7 @@ pub fn allocate<n>(
 
   claim every demand, wanted in demands { given_to(result, demand) <= wanted }
   claim every supply, offered in supplies { taken_from(result, supply) <= offered }
-  claim every later, share in result {
-    every at in 0..later { result[at].demand <= share.demand }
-  }
-
+  claim are_by_demand(result)
   claim passes_over_no_pair(result, demands, supplies, score)
 
   var market = Market<n> {

@@ -22,6 +22,10 @@ pub fn Chain.has(self, line: Size) -> Bool {
   @order == line or @delivery == line or @invoice == line
 }
 
+pub fn Chain.is_within(self, lines: [Line]) -> Bool {
+  @delivery < lines.size and (@order else 0) < lines.size and (@invoice else 0) < lines.size
+}
+
 pub spec fn units_through(lots: [Lot], line: Size) -> Int {
   lots.sum(lot => if lot.chain.has(line) { lot.units } else { 0 })
 }
@@ -80,6 +84,46 @@ pub spec fn Chain.is_tied(self, side: Side, lines: [Line]) -> Bool {
     (line_at(lines, @delivery), line_at(lines, @invoice)) else return false
   order = line_at(lines, @order) else return side == :right and share_an_order(delivery, invoice)
   are_named(order, invoice) and are_named(delivery, if side == :left { invoice } else { order })
+}
+
+// Named links are served first, and then all that are stated.
+pub spec type Rank = named | stated
+
+pub spec fn Chain.has_rank(self, side: Side, rank: Rank, lines: [Line]) -> Bool {
+  @is_named(side, lines) or (rank == :stated and @is_tied(side, lines))
+}
+
+// Linking this chain to `partner` would give it a rank on this side that it doesn't have.
+pub spec fn Chain.would_rise(self, side: Side, rank: Rank, partner: Size, lines: [Line]) -> Bool {
+  can_link(lines, @delivery, side, partner)
+    and not @has_rank(side, rank, lines)
+    and @with_partner(side, partner).has_rank(side, rank, lines)
+}
+
+// Every unit of `partner` is on a link of this rank.
+pub spec fn is_used_up(lots: [Lot], side: Side, rank: Rank, partner: Size, lines: [Line]) -> Bool {
+  partner < lines.size
+    and units_through(lots, partner) == lines[partner].quantity
+    and every lot in lots {
+      if lot.chain.partner(side) == partner { lot.chain.has_rank(side, rank, lines) }
+    }
+}
+
+// Units only go without a link of this rank if others of that rank have used up the line for it.
+pub spec fn serve_first(lots: [Lot], side: Side, rank: Rank, lines: [Line]) -> Bool {
+  every lot in lots {
+    every partner: Size {
+      if lot.chain.would_rise(side, rank, partner, lines) {
+        is_used_up(lots, side, rank, partner, lines)
+      }
+    }
+  }
+}
+
+pub spec fn put_references_first(lots: [Lot], lines: [Line]) -> Bool {
+  every side: Side {
+    every rank: Rank { serve_first(lots, side, rank, lines) }
+  }
 }
 
 // The invoice is for one order and the goods came for another, and a link that isn't named is to

@@ -1,9 +1,12 @@
 // Decides which order and which invoice each delivered unit belongs to.
-part proofs/matching_units
+part proofs/matching_units, proofs/matching_priority
 
 import time
 import ./allocation { Score, Share, given_to, taken_from }
-import ./chains { Chain, Lot, accounts_for, can_link, kind_on, units_through }
+import ./chains {
+  Chain, Lot, Rank, accounts_for, can_link, is_used_up, kind_on, put_references_first, serve_first,
+  units_through,
+}
 import ./ledger { Ledger, Link, Side }
 import ./paperwork { Kind, Line, Paperwork }
 import ./references { Relation, relation }
@@ -15,12 +18,13 @@ const days_of_grace = 14
 const named_points = 1 << 50
 
 // `days` has the date of each line's document, counted from 1970.
-type Matcher { lines: [Line], days: List<Int?> }
+type Matcher { lines: [Line], days: List<i32?> }
+  claim @days.size == @lines.size
 
 fn Matcher.new(papers: Paperwork) -> Matcher {
   epoch = time.date(Moment.epoch())
   days = List.filled_by(papers.lines.size, line => {
-    papers.documents[papers.document_of(line)].date.map(date => time.days_between(epoch, date))
+    papers.documents[papers.document_of(line)].date.map(date => i32(time.days_between(epoch, date)))
   })
 
   Matcher { lines: papers.lines, days }
@@ -29,6 +33,12 @@ fn Matcher.new(papers: Paperwork) -> Matcher {
 // Divides every delivered unit into lots.
 pub fn find_lots(papers: Paperwork) -> List<Lot> {
   claim chains.fit(result, papers.lines)
+
+  // Stated references take priority over guesses.
+  claim put_references_first(result, papers.lines)
+
+  // No guess bills one order for goods that came for another.
+  claim every lot in result { not lot.chain.has_wrong_guess(papers.lines) }
 
   matcher = Matcher(papers)
   by_item = positions_by_item(papers.lines)
@@ -39,8 +49,15 @@ pub fn find_lots(papers: Paperwork) -> List<Lot> {
       if _rest.has(line.item) { units_through(lots, at) == 0 } else { accounts_for(lots, at, line) }
     }
 
+    invariant put_references_first(lots, papers.lines)
+    invariant every lot in lots {
+      not lot.chain.has_wrong_guess(papers.lines)
+        and not _rest.has(papers.lines[lot.chain.delivery].item)
+    }
+
     found = matcher.match_item(item, lines)
     proof other_items_are_untouched(found, papers.lines, item)
+    proof items_dont_compete(lots, found, papers.lines, item)
     lots.append(found)
   }
 
@@ -74,7 +91,8 @@ table Pass       | side: Side {
 
 fn Matcher.match_item(self, item: Str, lines: [Size]) -> List<Lot> {
   proved require lists_item(lines, @lines, item)
-  claim divide(result, @lines, item)
+  claim divide(result, @lines, item), put_references_first(result, @lines)
+  claim every lot in result { not lot.chain.has_wrong_guess(@lines) }
 
   orders = @column(item, :order, lines)
   invoices = @column(item, :invoice, lines)
@@ -84,6 +102,7 @@ fn Matcher.match_item(self, item: Str, lines: [Size]) -> List<Lot> {
   awaited = @awaited_orders(trial, orders.lines, invoices.lines)
   ordered = @attach(trial, :trial_orders, orders, favored: awaited)
   billed = @attach(@without_invoices(ordered), :final_invoices, invoices)
+  proof named_orders_stay_first(ordered, billed, @lines)
   @settle_orders(billed, orders)
 }
 
@@ -96,7 +115,7 @@ fn Matcher.column(self, item: Str, kind: Kind, lines: [Size]) -> Column {
 
   // Undated lines come last.
   of_kind = lines.filter(line => @lines[line].kind() == kind)
-  Column { item, kind, lines: of_kind.sorted_by(line => @days[line] else Int.max_value()) }
+  Column { item, kind, lines: of_kind.sorted_by(line => @days[line] else i32.max_value()) }
 }
 
 fn Matcher.whole_lots(self, deliveries: Column) -> List<Lot> {
@@ -124,10 +143,17 @@ fn Matcher.settle_orders(self, lots: [Lot], orders: Column) -> List<Lot> {
   proved require orders.kind == :order,
     orders.is_complete(@lines),
     divide(lots, @lines, orders.item)
-  claim divide(result, @lines, orders.item)
+  proved require serve_first(lots, :left, :named, @lines)
+  proved require every rank: Rank { serve_first(lots, :right, rank, @lines) }
+  proved require every lot in lots { allows(:final_invoices, lot.chain, @lines) }
+  claim divide(result, @lines, orders.item), put_references_first(result, @lines)
+  claim every lot in result { not lot.chain.has_wrong_guess(@lines) }
 
   (settled, unsettled) = @by_named_order(lots)
-  settled + @attach(unsettled, :final_orders, orders, settled: settled)
+  chosen = @attach(unsettled, :final_orders, orders, settled: settled)
+  proof no_named_order_is_left(lots, settled, unsettled, chosen, @lines)
+  proof settling_keeps_priority(lots, settled, unsettled, chosen, @lines)
+  settled + chosen
 }
 
 // Returns the lots whose order is named, and the others.
@@ -179,19 +205,71 @@ fn Matcher.attach(
     }
   }
 
+  claim come_from(result, lots, pass.side)
+  claim every lot in result {
+    lot.chain.partner(pass.side) is none or allows(pass, lot.chain, @lines)
+  }
+
+  claim pass_serves_first(pass, settled, result, @lines)
+  claim if settled.is_empty() and pass != :final_orders and pass != :trial_invoices {
+    every rank: Rank { serve_first(result, pass.side, rank, @lines) }
+  }
+
+  spare = @spare_units(column.lines, settled)
+  shares = @share_out(lots, pass, column, spare, favored)
+  parts = split_lots(lots, pass.side, column.lines, shares)
+  proof parts_follow_shares(pass, lots, column, settled, spare, shares, parts, @lines)
+  parts
+}
+
+// Each share's demand is a position in `lots`, and its supply is one in the column.
+fn Matcher.share_out(
+  self,
+  lots: [Lot],
+  pass: Pass,
+  column: Column,
+  spare: [Int],
+  favored: [Size],
+) -> List<Share> {
+  proved require column.kind == kind_on(pass.side), column.is_complete(@lines)
+  proved require are_for(lots, @lines, column.item)
+  proved require spare.size == column.lines.size, every units in spare { units >= 0 }
+  claim every share in result {
+    share.units > 0 and may_pair(pass, lots, column.lines, share.demand, share.supply, @lines)
+  }
+
+  claim every at, lot in lots { given_to(result, at) <= lot.units }
+  claim every at, units in spare { taken_from(result, at) <= units }
+  claim allocation.are_by_demand(result),
+    shares_serve_first(pass, lots, column.lines, spare, result, @lines)
+
   candidates = column.lines
   is_favored = candidates.map(line => favored.has(line))
   shares = allocation.allocate(
     lots.map(lot => lot.units),
-    @spare_units(candidates, settled),
+    spare,
     (lot, candidate) => @score(lots[lot].chain, pass, candidates[candidate], is_favored[candidate]),
   )
 
-  prove every share in shares {
-    can_link(@lines, lots[share.demand].chain.delivery, pass.side, candidates[share.supply])
+  // A pair has a rank just if it scores more than twice what any pair without it can.
+  prove every lot: Size {
+    every candidate: Size {
+      every rank: Rank {
+        if lot < lots.size and candidate < candidates.size {
+          points = allocation.points(
+            @score(lots[lot].chain, pass, candidates[candidate], is_favored[candidate])
+          )
+          if pair_has_rank(pass, lots, candidates, lot, candidate, rank, @lines) {
+            points > 2 * points_below(rank)
+          } else {
+            points <= points_below(rank)
+          }
+        }
+      }
+    }
   }
 
-  split_lots(lots, pass.side, candidates, shares)
+  shares
 }
 
 fn Matcher.spare_units(self, candidates: [Size], settled: [Lot]) -> List<Int> {
@@ -302,10 +380,27 @@ fn Matcher.without_invoices(self, lots: [Lot]) -> List<Lot> {
 
 // Ranks a partner for one side of a chain, or returns none if the references forbid it.
 fn Matcher.score(self, before: Chain, pass: Pass, partner: Size, is_favored: Bool) -> Score<7>? {
+  require before.is_within(@lines), partner < @lines.size
+  claim never panics
   claim if result is not none {
     before.delivery < @lines.size
       and partner < @lines.size
       and not references.are_at_odds(@lines[before.delivery], @lines[partner])
+  }
+
+  spec chain = before.with_partner(pass.side, partner)
+  claim if can_link(@lines, before.delivery, pass.side, partner) {
+    (result is not none) == allows(pass, chain, @lines)
+  }
+
+  claim if result is some(score) {
+    every rank: Rank {
+      if chain.has_rank(pass.side, rank, @lines) {
+        score.first() > 2 * points_below(rank)
+      } else {
+        score.first() <= points_below(rank)
+      }
+    }
   }
 
   side = pass.side
@@ -360,7 +455,7 @@ fn Matcher.has_named_order(self, chain: Chain) -> Bool {
 
 fn Matcher.is_in_sequence(self, left: Size, right: Size) -> Bool {
   (some(first), some(second)) = (@days[left], @days[right]) else return true
-  second + days_of_grace >= first
+  Int(second) + days_of_grace >= first
 }
 
 // Adds the lots up into links between lines.

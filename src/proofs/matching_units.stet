@@ -67,9 +67,7 @@ spec fn can_split(lots: [Lot], side: Side, candidates: [Size], shares: [Share]) 
       share.units > 0 and share.demand < lots.size and share.supply < candidates.size
     })
     and (every at, lot in lots { given_to(shares, at) <= lot.units })
-    and every later, share in shares {
-      every at in 0..later { shares[at].demand <= share.demand }
-    }
+    and allocation.are_by_demand(shares)
 }
 
 // The chain is that of a share, or of a lot that has units left over.

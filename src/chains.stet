@@ -18,6 +18,11 @@ pub fn Chain.with_partner(self, side: Side, partner: Size?) -> Chain {
   if side == :left { Chain { ..self, order: partner } } else { Chain { ..self, invoice: partner } }
 }
 
+// Returns the left and right ends of a delivery line's link.
+pub fn ends(delivery: Size, side: Side, partner: Size) -> (Size, Size) {
+  if side == :left { (partner, delivery) } else { (delivery, partner) }
+}
+
 pub fn Chain.has(self, line: Size) -> Bool {
   @order == line or @delivery == line or @invoice == line
 }

@@ -1,6 +1,7 @@
 // All that's worked out from the papers, ready to be drawn or printed.
 import ./clusters { Cluster }
 import ./ledger { Ledger }
+import ./linking
 import ./matching
 import ./paperwork { Paperwork }
 import ./remarks
@@ -8,8 +9,16 @@ import ./remarks
 pub data Findings { ledger: Ledger, clusters: List<Cluster>, remarks_by_document: List<Set<Text>> }
 
 pub fn Findings.new(papers: Paperwork) -> Findings {
+  // The ledger has the papers that were read, and exactly the units that the matcher placed.
+  claim identical(result.ledger.papers, papers)
+  claim linking.carry(result.ledger.links, matching.find_lots(papers), papers.lines)
+
+  // No link goes against a reference, and no guess or stub takes the place of a named link.
+  claim linking.respect_references(result.ledger.links, papers.lines)
+  claim linking.follow_references(result.ledger.links, papers.lines)
+
   lots = matching.find_lots(papers)
-  ledger = matching.to_ledger(papers, lots)
+  ledger = linking.to_ledger(papers, lots)
   Findings {
     ledger,
     clusters: clusters.split(ledger),

@@ -38,11 +38,11 @@ pub data Stub { gap: Gap, units: Quantity }
 
 pub fn Stub.label(self) -> Text { "{@units.with_commas()} {@gap.label}" }
 
-spec fn linked_on_left(links: [Link], line: Int) -> Int {
+pub spec fn linked_on_left(links: [Link], line: Int) -> Int {
   links.sum(link => if link.right == line { link.units } else { 0 })
 }
 
-spec fn linked_on_right(links: [Link], line: Int) -> Int {
+pub spec fn linked_on_right(links: [Link], line: Int) -> Int {
   links.sum(link => if link.left == line { link.units } else { 0 })
 }
 
@@ -76,21 +76,28 @@ pub proof fn no_unit_is_matched_twice(ledger: Ledger, line: Size) {
 }
 
 pub fn Ledger.new(take papers: Paperwork) -> Ledger {
-  claim result.links.is_empty() and result.papers.lines == (old papers).lines
+  claim result.links.is_empty() and identical(result.papers, old papers)
 
   quantities = papers.lines.map(line => line.quantity)
   Ledger { papers, links: [], unmatched_left: quantities, unmatched_right: quantities }
 }
 
-fn can_join(left: Line, right: Line) -> Bool {
+pub fn can_join(left: Line, right: Line) -> Bool {
   left.item == right.item and Int(left.kind()) + 1 == Int(right.kind())
 }
 
+pub fn Ledger.can_add(self, link: Link) -> Bool {
+  link.left < @papers.lines.size
+    and link.right < @papers.lines.size
+    and can_join(@papers.lines[link.left], @papers.lines[link.right])
+    and 0 < link.units <= min(@unmatched_right[link.left], @unmatched_left[link.right])
+}
+
 pub fn Ledger.add(edit self, link: Link) {
-  require link.left < @papers.lines.size, link.right < @papers.lines.size
-  require can_join(@papers.lines[link.left], @papers.lines[link.right])
-  require 0 < link.units <= min(@unmatched_right[link.left], @unmatched_left[link.right])
-  claim @links == old @links + [link] and @papers.lines == old @papers.lines
+  // Callers prove this. It's also checked, for the sake of builds that skip the proofs.
+  require @can_add(link)
+  proved require @can_add(link)
+  claim @links == old @links + [link] and identical(@papers, old @papers)
 
   @unmatched_right[link.left] -= link.units
   @unmatched_left[link.right] -= link.units

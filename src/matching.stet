@@ -7,7 +7,7 @@ import ./chains {
   Chain, Lot, Rank, accounts_for, can_link, is_used_up, kind_on, put_references_first, serve_first,
   units_through,
 }
-import ./ledger { Ledger, Link, Side }
+import ./ledger { Side }
 import ./paperwork { Kind, Line, Paperwork }
 import ./references { Relation, relation }
 
@@ -408,7 +408,7 @@ fn Matcher.score(self, before: Chain, pass: Pass, partner: Size, is_favored: Boo
   evidence = before.with_partner(side, partner).evidence(side, @lines)
   if evidence.has_wrong_guess and not may_overrule(pass, evidence.is_invoice_named) { return none }
 
-  (left, right) = ends(before.delivery, side, partner)
+  (left, right) = chains.ends(before.delivery, side, partner)
   Score {
     goals: [
       named_points * point_if(evidence.is_named) + point_if(evidence.is_tied),
@@ -433,10 +433,6 @@ table points_for(agreement: Relation) -> Int {
   :ruled_out => -1
 }
 
-fn ends(delivery: Size, side: Side, partner: Size) -> (Size, Size) {
-  if side == :left { (partner, delivery) } else { (delivery, partner) }
-}
-
 // Whether a pass may make a chain that has a wrong guess, because the next pass replaces that
 // guess.
 table may_overrule(pass: Pass, is_invoice_named: Bool) -> Bool {
@@ -456,25 +452,4 @@ fn Matcher.has_named_order(self, chain: Chain) -> Bool {
 fn Matcher.is_in_sequence(self, left: Size, right: Size) -> Bool {
   (some(first), some(second)) = (@days[left], @days[right]) else return true
   Int(second) + days_of_grace >= first
-}
-
-// Adds the lots up into links between lines.
-pub fn to_ledger(papers: Paperwork, lots: [Lot]) -> Ledger {
-  var totals = Map<(Size, Size, Bool), Int>()
-  for lot in lots {
-    for side in Side.all {
-      partner = lot.chain.partner(side) else continue
-      (left, right) = ends(lot.chain.delivery, side, partner)
-      evidence = lot.chain.evidence(side, papers.lines)
-      is_stated = evidence.is_named or evidence.is_tied
-      totals.get_or_insert((left, right, is_stated), 0) += lot.units
-    }
-  }
-
-  var result = Ledger(papers)
-  for (left, right, is_stated), units in totals {
-    result.add(Link { left, right, units, is_stated })
-  }
-
-  result
 }

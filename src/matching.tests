@@ -1,9 +1,9 @@
-import ./samples { papers_of }
+import ./samples { matched, papers_of }
 
 // Lists the links, with = for stated and ~ for inferred, and then the stubs.
 fn outcome(rows: Str) -> Text {
   papers = papers_of(rows)
-  result = to_ledger(papers, find_lots(papers))
+  result = matched(papers)
   names = List.filled_by(papers.lines.size, line => {
     document = papers.documents[papers.document_of(line)]
     if document.lines.size > 1 {

@@ -1,6 +1,7 @@
 // Paperwork for the tests of several modules.
 import random
 import ./ledger { Ledger }
+import ./linking
 import ./matching
 import ./paperwork { Kind, Paperwork }
 import ./reading
@@ -61,5 +62,5 @@ pub fn crowded_papers(edit rng: random.Rng) -> Paperwork {
 }
 
 pub fn matched(papers: Paperwork) -> Ledger {
-  matching.to_ledger(papers, matching.find_lots(papers))
+  linking.to_ledger(papers, matching.find_lots(papers))
 }

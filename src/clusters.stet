@@ -1,6 +1,6 @@
 // Splits the documents into clusters that have nothing to do with each other.
 import graph
-import ./ledger { Ledger, Link }
+import ./ledger { Gap, Ledger, Link }
 import ./paperwork { Paperwork }
 
 // The most urgent comes first.
@@ -11,6 +11,9 @@ pub table Verdict | label: Str {
 }
 
 pub fn line_verdict(ledger: Ledger, line: Size) -> Verdict {
+  claim (result == :never_arrived) == (ledger.lacking(line, :never_arrived) != 0)
+  claim (result == :agrees) == every gap: Gap { ledger.lacking(line, gap) == 0 }
+
   stubs = ledger.stubs(line)
   if stubs.any(stub => stub.gap == :never_arrived) { return :never_arrived }
   if stubs.is_empty() { :agrees } else { :unmatched }
@@ -23,9 +26,26 @@ pub fn Cluster.lines(self, papers: Paperwork) -> List<Size> {
   @documents.flat_map(document => papers.documents[document].lines)
 }
 
+// How many times the clusters list a document.
+pub spec fn times_listed(clusters: [Cluster], document: Size) -> Int {
+  clusters.sum(cluster => cluster.documents.count_of(document))
+}
+
+// The clusters have each document once, and between them all of the ledger's links.
+pub spec fn cover(clusters: [Cluster], ledger: Ledger) -> Bool {
+  (every document: Size {
+    times_listed(clusters, document) == if document < ledger.papers.documents.size { 1 } else { 0 }
+  })
+    and every link: Link {
+      clusters.sum(cluster => cluster.links.count_of(link)) == ledger.links.count_of(link)
+    }
+}
+
 // A reference joins two documents even if no units link them, so that a bill for goods that never
 // came is shown beside its order.
 pub fn split(ledger: Ledger) -> List<Cluster> {
+  claim cover(result, ledger)
+
   papers = ledger.papers
   var sets = graph.UnionFind()
   for link in ledger.links {
@@ -42,6 +62,12 @@ pub fn split(ledger: Ledger) -> List<Cluster> {
   roots = sets.labels(papers.documents.size)
   var by_root = Map<Size, Cluster>()
   for at, document in papers.documents {
+    invariant every other: Size {
+      times_listed(by_root.values(), other) == if other < at { 1 } else { 0 }
+    }
+
+    invariant every _, cluster in by_root { cluster.links.is_empty() }
+
     edit cluster =
       by_root.get_or_insert(roots[at], Cluster { documents: [], links: [], verdict: :agrees })
     cluster.documents.push(at)
@@ -51,7 +77,16 @@ pub fn split(ledger: Ledger) -> List<Cluster> {
     }
   }
 
-  for link in ledger.links {
+  for at, link in ledger.links {
+    invariant every other: Size {
+      times_listed(by_root.values(), other) == if other < papers.documents.size { 1 } else { 0 }
+    }
+
+    invariant every other: Link {
+      by_root.values().sum(cluster => cluster.links.count_of(other))
+        == ledger.links[..at].count_of(other)
+    }
+
     edit cluster =
       by_root.get(roots[papers.document_of(link.left)]) else panic("every document is in a cluster")
     cluster.links.push(link)

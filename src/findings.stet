@@ -17,6 +17,8 @@ pub fn Findings.new(papers: Paperwork) -> Findings {
   claim linking.respect_references(result.ledger.links, papers.lines)
   claim linking.follow_references(result.ledger.links, papers.lines)
 
+  claim clusters.cover(result.clusters, result.ledger)
+
   lots = matching.find_lots(papers)
   ledger = linking.to_ledger(papers, lots)
   Findings {

@@ -130,15 +130,41 @@ pub fn Ledger.stub(self, line: Size, side: Side) -> Stub? {
   Stub { gap, units }
 }
 
+// A line's units that have this gap, worked out from the links alone.
+pub spec fn Ledger.lacking(self, at: Int, gap: Gap) -> Int {
+  line = @papers.lines.get(at) else return 0
+  match (line.document.kind, gap) {
+    (:order, :not_delivered) | (:delivery, :not_billed) =>
+      line.quantity - linked_on_right(@links, at)
+    (:delivery, :not_ordered) | (:invoice, :never_arrived) =>
+      line.quantity - linked_on_left(@links, at)
+    else => 0
+  }
+}
+
 pub fn Ledger.stubs(self, line: Size) -> List<Stub> {
-  Side.all.filter_map(side => @stub(line, side))
+  require line < @papers.lines.size
+  claim every stub in result { stub.units > 0 and stub.units == @lacking(line, stub.gap) }
+  claim every gap: Gap {
+    result.count(stub => stub.gap == gap) == if @lacking(line, gap) == 0 { 0 } else { 1 }
+  }
+
+  var stubs = List<Stub>()
+  if @stub(line, :left) is some(stub) { stubs.push(stub) }
+  if @stub(line, :right) is some(stub) { stubs.push(stub) }
+  stubs
 }
 
 // Returns the units of the whole paperwork that are unmatched in this way.
 pub fn Ledger.total(self, gap: Gap) -> Int {
+  claim result == range_list(0, @papers.lines.size).sum(line => @lacking(line, gap))
+
   var total = 0
   for line in 0..@papers.lines.size {
-    total += @stubs(line).filter(stub => stub.gap == gap).sum(stub => stub.units)
+    invariant total == range_list(0, line).sum(done => @lacking(done, gap))
+
+    stubs = @stubs(line)
+    if stubs.first_where(stub => stub.gap == gap) is some(stub) { total += stub.units }
   }
 
   total

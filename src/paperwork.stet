@@ -63,6 +63,17 @@ pub type Paperwork {
 pub fn Paperwork.new() -> Paperwork { Paperwork {} }
 
 pub fn Paperwork.add(edit self, row: Row) {
+  // A row that's accepted becomes one more line, just as it was given.
+  claim (old @lines).is_prefix_of(@lines),
+    @lines.size == old @lines.size + if succeeds { 1 } else { 0 }
+  claim if succeeds {
+    @lines.last() is some(line)
+      and line.document.kind == row.kind
+      and line.item == row.item
+      and line.quantity == row.quantity
+      and line.references == row.references
+  }
+
   key = DocumentKey(row.kind, row.document)
   position = @document_by_key.get_or_insert(key, @documents.size)
   if position == @documents.size {

@@ -408,12 +408,20 @@ fn Matcher.score(self, before: Chain, pass: Pass, partner: Size, is_favored: Boo
   evidence = before.with_partner(side, partner).evidence(side, @lines)
   if evidence.has_wrong_guess and not may_overrule(pass, evidence.is_invoice_named) { return none }
 
+  // Of two named orders, the better one ties the trial's invoice, or else may tie one that's short.
+  is_named_order = side == :left and evidence.is_named
+  ties_the_invoice = is_named_order and evidence.order_to_invoice == :named
+  may_tie_another =
+    is_named_order and is_favored and not (ties_the_invoice or evidence.is_invoice_named)
+
+  // A guessed order gives way to a reference, but not to make room for another guess.
+  overrules_an_order = side == :right and evidence.has_wrong_guess
+
   (left, right) = chains.ends(before.delivery, side, partner)
   Score {
     goals: [
-      named_points * point_if(evidence.is_named) + point_if(evidence.is_tied),
-      // A guessed order gives way to a reference, but not to make room for another guess.
-      -point_if(side == :right and evidence.has_wrong_guess),
+      named_points * point_if(evidence.is_named) + point_if(evidence.is_tied or ties_the_invoice),
+      point_if(may_tie_another) - point_if(overrules_an_order),
       1,  // Any match is better than a stub.
       points_for(evidence.order_to_invoice),
       point_if(@is_in_sequence(left, right)),

@@ -171,3 +171,25 @@ test "a guessed order doesn't give way just so that a second bill can be guessed
     """)
     == "A =5= D; B ~5~ E; D =5= I; E: 5 not billed; J: 5 billed, never arrived"
 }
+
+test "a guessed invoice doesn't choose between two named orders" {
+  expect outcome("""
+    order,A,pen,1
+    order,B,pen,1,,,J
+    delivery,D,pen,1,A;B
+    invoice,I,pen,1
+    invoice,J,pen,1
+    """)
+    == "B =1= D; D =1= J; A: 1 not delivered; I: 1 billed, never arrived"
+}
+
+test "a guess doesn't take the order that a delivery note and an invoice both name" {
+  expect outcome("""
+    order,A,pen,1
+    order,B,pen,1
+    delivery,D,pen,1
+    delivery,E,pen,1,A;B
+    invoice,I,pen,2,A
+    """)
+    == "A =1= E; B ~1~ D; E =1= I; D: 1 not billed; I: 1 billed, never arrived"
+}

@@ -180,6 +180,57 @@ test "as many units as possible follow references through a third document" (see
   }
 }
 
+// Whether a unit with no stated invoice could have one through another order that it names, by
+// taking only units that are guessed or hanging.
+fn misses_a_tie(papers: Paperwork) -> Bool {
+  lines = papers.lines
+  var unstated = lines.map(line => Int(line.quantity)), waiting = List<Line>()
+  for unit in unit_chains(papers) {
+    if unit.order is some(order) and tally(lines, unit, order) != (0, 0) { unstated[order] -= 1 }
+    if unit.invoice is some(invoice) and tally(lines, unit, invoice) != (0, 0) {
+      unstated[invoice] -= 1
+    } else {
+      waiting.push(lines[unit.delivery])
+    }
+  }
+
+  var orders = List<Line>(), invoices = List<Line>()
+  for at, line in lines {
+    if unstated[at] > 0 and line.kind() == :order { orders.push(line) }
+    if unstated[at] > 0 and line.kind() == :invoice { invoices.push(line) }
+  }
+
+  waiting.any(delivery => {
+    invoices.any(invoice => {
+      not is_contradicted(delivery, invoice)
+        and orders.any(order => is_cited(order, delivery) and is_cited(order, invoice))
+    })
+  })
+}
+
+// Names neither, one or both of two documents, by two of the bits in `choices`.
+fn some_of_two(kind: Kind, choices: Int, cell: Int) -> Text {
+  [0, 1]
+    .filter(number => ((choices >> (2 * cell + number)) & 1) == 1)
+    .map(number => "{kind.name}{number}")
+    .join(";")
+}
+
+test "with two documents of each kind, no guess takes the order that would tie an invoice" {
+  billed = each(1, 2)
+  for choices in 0..1 << 12 {
+    rows = """
+      order,order0,pen,1
+      order,order1,pen,1
+      delivery,delivery0,pen,1,{some_of_two(:order, choices, 0)}
+      delivery,delivery1,pen,1,{some_of_two(:order, choices, 1)}
+      invoice,invoice0,pen,{billed},{some_of_two(:order, choices, 2)},{some_of_two(:delivery, choices, 3)}
+      invoice,invoice1,pen,1,{some_of_two(:order, choices, 4)},{some_of_two(:delivery, choices, 5)}
+      """
+    expect not misses_a_tie(papers_of(rows))
+  }
+}
+
 test "exactly the units that the papers state are on solid links" (seed: u64) {
   var rng = random.new(seed)
   for papers in [messy_papers(edit rng), crowded_papers(edit rng)] {

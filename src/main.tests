@@ -43,6 +43,16 @@ test "the output is a picture unless text is asked for" with scenarios {
   })
 }
 
+const example: [u8] = embed "../examples/lab.csv"
+
+test "the same input gives the same picture" with scenarios {
+  with_tool(() => {
+    write_file("lab.csv", example)
+    first = run_command("lab.csv")
+    expect first.exit_code == 0 and run_command("lab.csv") == first
+  })
+}
+
 test "the output can be saved, but never over an input" with scenarios {
   with_tool(() => {
     expect run_command("--text orders.csv others.csv -o out") == CommandResult {}

@@ -120,6 +120,13 @@ test "a guess prefers a date in sequence, then an equal quantity, then the oldes
   expect outcome("{orders}\ndelivery,D,pen,5,,,,9999-12-31").starts_with("C ~5~ D; A:")
 }
 
+test "an invoice may be dated 14 days before its delivery, and an undated one is the newest" {
+  rows = "delivery,D,pen,5,,,,2027-03-15\ninvoice,I,pen,5\ninvoice,J,pen,5,,,,"
+  expect outcome("{rows}2027-03-01").starts_with("D ~5~ J;")
+  expect outcome("{rows}2027-02-28").starts_with("D ~5~ I;")
+  expect outcome("{rows}9999-12-31").starts_with("D ~5~ J;")
+}
+
 expect outcome("") == ""
 expect outcome("order,A,pen,0\ndelivery,D,pen,0,A\ninvoice,I,pen,0") == ""
 

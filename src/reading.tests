@@ -76,3 +76,45 @@ test "damaged input is read or refused, and never panics" (position: u16, new_by
   papers = read(input.utf8_lossy()) catch _ { return }
   expect papers.lines.size <= 2
 }
+
+type Word = pen | ink | cap
+data Cited { number: Word, line_number: u8? }
+data Written { kind: Kind, document: Word, item: Word, quantity: Quantity, cited: [List<Cited>; 3] }
+
+fn Cited.spelling(self) -> Text {
+  if @line_number is some(line) { "{@number.name} line {line}" } else { @number.name }
+}
+
+fn Written.cited_of(self, kind: Kind) -> List<Cited> {
+  if kind == @kind { [] } else { @cited[Int(kind)] }
+}
+
+test "every row that's written is read back, whatever separates its cells" (rows: List<Written>) {
+  var table_rows: List<List<Text>> = [
+    ["quantity", "kind", "document", "item", "order_ref", "delivery_ref", "invoice_ref"],
+  ]
+  for row in rows {
+    own: List<Text> = ["{row.quantity}", row.kind.name, row.document.name, row.item.name]
+    cells = Kind.all.map(kind => "\"{row.cited_of(kind).map(each => each.spelling()).join(", ")}\"")
+    table_rows.push(own + cells)
+  }
+
+  separator = each(",", ";", "\t", "|")
+  papers = read(table_rows.map(cells => cells.join(separator)).join("\n"))
+  expect papers.lines.size == rows.size
+  for at, row in rows {
+    line = papers.lines[at]
+    document = papers.documents[papers.document_of(at)]
+    expect document.kind == row.kind and document.number == row.document.name
+    expect document.lines[line.number - 1] == at
+    expect line.item == row.item.name and line.quantity == row.quantity
+
+    expected = Kind.all.flat_map(kind => row.cited_of(kind).map(cited => Reference {
+      document: DocumentKey { kind, folded_number: cited.number.name },
+      line_number: cited.line_number.map(number => Int(number)),
+      as_written: cited.spelling(),
+    }))
+
+    expect Set.of(line.references) == Set.of(expected)
+  }
+}

@@ -169,11 +169,6 @@ fn list_shares(held: [Map<Size, Int>]) -> List<Share> {
 
   var shares = List<Share>()
   for supply, holders in held {
-    invariant every share in shares {
-      share.supply < supply and held[share.supply].get(share.demand) == share.units
-    }
-
-    invariant every demand: Size { given_to(shares, demand) == held_by(held[..supply], demand) }
     invariant every other in 0..held.size {
       taken_from(shares, other) == if other < supply { total(held[other]) } else { 0 }
     }

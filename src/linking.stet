@@ -113,11 +113,8 @@ fn add_up(lots: [Lot], lines: [Line]) -> Map<Route, Int> {
   }
 
   var totals = Map<Route, Int>()
-  for at, lot in lots {
+  for lot in lots {
     invariant are_valid(totals, lines)
-    invariant every pick: Pick {
-      totaled(totals.entry_list(), pick) == placed(lots[..at], pick, lines)
-    }
 
     add_side(edit totals, lot, :left, lines)
     add_side(edit totals, lot, :right, lines)

@@ -124,7 +124,6 @@ fn Matcher.whole_lots(self, deliveries: Column) -> List<Lot> {
 
   var lots = List<Lot>()
   for done, delivery in deliveries.lines {
-    invariant are_for(lots, @lines, deliveries.item)
     invariant every at, line in @lines {
       units_through(lots, at) == if deliveries.lines[..done].has(at) { line.quantity } else { 0 }
     }
@@ -311,15 +310,10 @@ fn split_lots(lots: [Lot], side: Side, candidates: [Size], shares: [Share]) -> L
     }
 
     var rest = lot.units
-    prove given_to(shares[..next], at) == 0
     while shares.get(next) is some(share) and share.demand == at {
       invariant 0 <= next <= shares.size, rest == lot.units - given_to(shares[..next], at)
       invariant every done, other in shares {
         if done < next { other.demand <= at } else { other.demand >= at }
-      }
-
-      invariant every part in parts {
-        part.units > 0 and is_part(part.chain, lots, side, candidates, shares)
       }
 
       invariant every supply, line in candidates {
@@ -339,9 +333,7 @@ fn split_lots(lots: [Lot], side: Side, candidates: [Size], shares: [Share]) -> L
       next += 1
     }
 
-    prove every share in shares[next..] { share.demand > at }
     prove given_to(shares[next..], at) == 0
-    prove rest == lot.units - given_to(shares, at)
     if rest > 0 {
       parts.push(Lot { chain: lot.chain.with_partner(side, none), units: rest })
     }

@@ -77,12 +77,12 @@ proof fn one_end_is_all_solid(
     prove placed(lots, facing, lines) == units_through(lots, partner)
   } else {
     prove every lot in lots { not lot.chain.would_rise(side, :stated, partner, lines) }
+
+    // So all of the delivery line's lots are already stated on this side.
     prove every lot in lots {
       placed_by(lot, solid_on(delivery, side), lines)
         == if lot.chain.has(delivery) { lot.units } else { 0 }
     }
-
-    prove placed(lots, solid_on(delivery, side), lines) == units_through(lots, delivery)
   }
 }
 

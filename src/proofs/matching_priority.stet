@@ -195,10 +195,6 @@ proof fn no_named_order_is_left(
       units_through(unsettled, order) == 0
     }
   }
-
-  prove every lot in chosen {
-    if lot.chain.order is some(order) { units_through(chosen, order) > 0 }
-  }
 }
 
 // An order that isn't named plays no part in the rank of its lot's invoice.

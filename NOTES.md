@@ -4,6 +4,11 @@
 - **May a line whose reference can't be met be matched elsewhere?** SPEC.md only says that stated
   references take priority. Here it may not, and its units hang as a stub. Otherwise a second
   invoice for one order could be covered by goods that came for another, and look fine.
+- **Where references allow several stated links, must the choice make the most links solid?** Here
+  it needn't. Say that invoice I names order A and notes D and E, D names A, and invoice J names A.
+  I takes D, and J is guessed onto E, though I on E and J on D would all be solid. Trading one
+  stated link for another like that raised false alarms on honest papers. And if two invoices name
+  the same delivered units, the one that loses doesn't state which order they came for.
 - **How does a delivery line add up?** It has two sides, so it adds up twice: once against the
   orders, and once against the invoices.
 - **Are there returns, credit notes or fractions?** SPEC.md counts units, so a quantity that is
@@ -22,6 +27,7 @@
 - An invoice line that names a delivery note is matched with it even if the two name different
   orders, since the goods did arrive. A remark says that they disagree.
 - If one line names another, they may be linked even if the other names something else.
+- A link where one line names the other comes before one that's stated through a third document.
 - Orders are linked to invoices only through deliveries. A reference still puts two documents in
   one cluster when no units link them.
 - Dates are in sequence unless a delivery is dated more than 14 days before its order, or an invoice

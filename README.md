@@ -45,19 +45,40 @@ different line for that item than the one at fault. A remark under a cluster poi
 that lead nowhere or contradict each other.
 
 ## What's proved, and what isn't
-**Proved,** of the ledger that the picture and the report are made from (src/ledger.stet):
+The proofs run from the lines that were read to the findings that the picture and the report are
+made from. They cover every run that finishes. Start at `Findings.new` in src/findings.stet, and see
+src/chains.stet for just what "stated" and "first" mean.
+
+**Proved:**
 - Each line's linked and unmatched units add up exactly to its quantity. A delivery line adds up on
   both sides.
 - No unit is matched twice: the links on one side of a line never carry more than it has.
 - A link only joins lines for the same item, in neighboring columns.
-- An invoice line's unmatched units, and no others, are classed as billed but never arrived.
+- Stated references come first. If a delivered unit could have a stated link, it's only guessed or
+  left hanging when stated links have used up the line at the other end. That covers two lines where
+  one names the other, and two that are tied through the order or invoice that the unit has on its
+  other side. Named links come before tied ones in the same way.
+- A link is solid if it's stated in one of those ways, and is otherwise marked as a guess.
+- No link goes against a line's references, unless the line at its other end names it. No guess lets
+  an invoice for one order take goods that came for another.
+- The ledger holds the lines that were read, and exactly the units that the matcher placed. The
+  matcher never proposes a link that the ledger refuses.
+- Each stub has the right count and kind, so an invoice line's unmatched units, and no others, are
+  classed as billed but never arrived. The totals and each line's verdict agree with the stubs.
+- Each document and each link is in exactly one cluster.
 
-**Checked on every link:** the proofs rely on the ledger testing each link that the matcher
-proposes. One that had too many units or the wrong item would stop the program before any output.
+**Checked as it runs:** other indexes, lookups and sums, such as those of the matcher's search. One
+that failed would stop the program before any output. That none fails, and that the search ends, is
+only tested.
 
-**Only tested:** reading the CSV, which links are chosen, the priority of references, what's dashed,
-the clusters, the ordering, and that the picture and the report show what the ledger holds. The
-matcher is compared with slow models on generated papers, and test/audit.py adds up what the SVG
-shows for over 20,000 lines. The ordering reduces crossings, but may not find the fewest.
+**Only tested:**
+- Reading the CSV into lines and documents.
+- The choice among stated links where references allow several, and which guesses are made, if any.
+  The matcher is compared with slow models on generated papers. It may not make the most links solid
+  (see NOTES.md).
+- Which documents share a cluster, that no link leaves its cluster, and each cluster's verdict.
+- The ordering, which reduces crossings but may not find the fewest.
+- That the picture and the report show the findings. test/audit.py reads back the SVG of over 20,000
+  lines, with its counts, dashes, marks, headings and totals. src/report.tests adds up the report.
 
 Ten thousand lines take under a second. If they're all for one item, they take about ten.

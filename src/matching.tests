@@ -200,3 +200,19 @@ test "a guess doesn't take the order that a delivery note and an invoice both na
     """)
     == "A =1= E; B ~1~ D; E =1= I; D: 1 not billed; I: 1 billed, never arrived"
 }
+
+// Moving K to E's first line would let I be tied to its second, but leave J short.
+test "an invoice stays on the line that came for its order, though moving it would tie another" {
+  expect outcome("""
+    order,A,pen,5
+    order,A,pen,1
+    order,B,pen,6
+    delivery,D,pen,5
+    delivery,E,pen,6
+    delivery,E,pen,1,A
+    invoice,I,pen,5,A
+    invoice,J,pen,6,B
+    invoice,K,pen,1,A,E
+    """)
+    == "A/1 ~5~ D; A/2 =1= E/2; B ~6~ E/1; D ~5~ I; E/1 ~6~ J; E/2 =1= K"
+}

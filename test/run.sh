@@ -28,6 +28,9 @@ END
 expect_exit 0 "$PROGRAM" in.csv
 expect_text out '4 billed, never arrived'
 
+expect_exit 2 "$PROGRAM" -o in.csv < in.csv
+expect_text in.csv 'order,PO-1,pen,10'
+
 expect_exit 2 "$PROGRAM" missing
 expect_text err 'no such file or folder'
 

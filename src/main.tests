@@ -64,6 +64,27 @@ test "the output can be saved, but never over an input" with scenarios {
   })
 }
 
+test "papers are never saved over, wherever the input comes from" with scenarios {
+  papers = each(orders, "\u{feff}Item;Kind;Quantity;Document\r\n", "{others}\nquote,\"")
+  operands = each("", "others.csv", "others.csv orders.csv")
+  with_tool(() => {
+    write_file("kept.csv", papers)
+    expect run_command("-o kept.csv {operands}", input: orders)
+      == CommandResult { exit_code: 2, stderr: "untangle: the output would replace kept.csv\n" }
+    expect scenarios.read_file("kept.csv") == papers
+  })
+}
+
+test "an earlier picture or report can be saved over" with scenarios {
+  with_tool(() => {
+    for option in ["", "", "--text", "--text"] {
+      expect run_command("orders.csv others.csv -o out {option}") == CommandResult {}
+    }
+
+    expect scenarios.read_file("out") == expected_report
+  })
+}
+
 test "a file isn't counted twice" with scenarios {
   with_tool(() => {
     expect run_command("orders.csv ./orders.csv")

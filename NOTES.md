@@ -41,4 +41,4 @@
 - Cells may be separated by commas, semicolons, tabs or bars. Spacing within a cell doesn't matter.
   Columns that aren't known are ignored, with a warning.
 - Items that differ only in case get a remark, but aren't joined.
-- It refuses to read one file twice, or to save over an input that's named on the command line.
+- It refuses to read one file twice, or to save over any file that has the columns of papers.

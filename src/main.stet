@@ -34,21 +34,29 @@ fn read_file(edit papers: Paperwork, file: cli.File?) {
   }
 }
 
-// A file that's read twice would double its quantities, and one that's saved over would be lost.
-fn check_files_differ(options: Options) {
+// It goes by what a file holds, since papers that come through standard input have no name.
+fn holds_papers(path: Path) -> Bool {
+  if io.stat(path)?.kind != :file { return false }
+  bytes = io.read(path) catch io.Error { reason: :denied, .. } { return false }
+  reading.has_heading(bytes.utf8_lossy())
+}
+
+// A file that's read twice would double its quantities, and papers that are saved over would be
+// lost.
+fn check_files(options: Options) {
   for at, file in options.files {
     if options.files[..at].any(earlier => io.is_same_file(earlier.path(), file.path())) {
       fail Failure.bad_file("{file.text()} is given twice")
     }
+  }
 
-    if options.out is some(out) and io.is_same_file(out.path(), file.path()) {
-      fail Failure.bad_file("the output would replace {file.text()}")
-    }
+  if options.out is some(out) and holds_papers(out.path()) {
+    fail Failure.bad_file("the output would replace {out.text()}")
   }
 }
 
 fn run(options: Options) {
-  check_files_differ(options) catch io.Error(e) { fail Failure.bad_file("{e}") }
+  check_files(options) catch io.Error(e) { fail Failure.bad_file("{e}") }
   var papers = Paperwork()
   if options.files.is_empty() { read_file(edit papers, none) }
   for file in options.files { read_file(edit papers, file) }

@@ -58,7 +58,7 @@ test "the output can be saved, but never over an input" with scenarios {
     expect run_command("--text orders.csv others.csv -o out") == CommandResult {}
     expect scenarios.read_file("out") == expected_report
     expect run_command("orders.csv -o ./orders.csv")
-      == CommandResult { exit_code: 2, stderr: "untangle: the output would replace orders.csv\n" }
+      == CommandResult { exit_code: 2, stderr: "untangle: the output would replace ./orders.csv\n" }
     expect scenarios.read_file("orders.csv") == orders
     expect run_command("orders.csv -o nowhere/out").exit_code == 3
   })

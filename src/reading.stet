@@ -20,7 +20,13 @@ pub fn read_into(edit papers: Paperwork, text: Str) -> List<Text> {
   }
 }
 
-fn read_rows(edit papers: Paperwork, text: Str) -> List<Text> {
+// Whether a text begins with the columns that papers must have, whatever its rows are like.
+pub fn has_heading(text: Str) -> Bool {
+  _ = read_heading(text) catch _ { return false }
+  true
+}
+
+fn read_heading(text: Str) -> csv.Reader {
   var reader = csv.named_reader(text, csv.guess_separator(text))
   reader.rename_columns(name => tidy(name).lower_ascii().replace(" ", "_"))
   for name in required_columns {
@@ -29,6 +35,11 @@ fn read_rows(edit papers: Paperwork, text: Str) -> List<Text> {
     }
   }
 
+  reader
+}
+
+fn read_rows(edit papers: Paperwork, text: Str) -> List<Text> {
+  var reader = read_heading(text)
   while reader.next() {
     if reader.row.all(each => tidy(each).is_empty()) { continue }
     row = read_row(reader)

@@ -92,6 +92,17 @@ test "a file isn't counted twice" with scenarios {
   })
 }
 
+test "a copy of a file isn't counted twice" with scenarios {
+  with_tool(() => {
+    write_file("copy.csv", others)
+    expect run_command("orders.csv others.csv copy.csv") == CommandResult {
+      exit_code: 1,
+      stderr: "untangle: copy.csv:2: an earlier file has 6 of pen on delivery note DN-1 too. "
+        + "If this is another line, give it a line number\n",
+    }
+  })
+}
+
 test "input that can't be used is refused, with its place" with scenarios {
   with_tool(() => {
     write_file("bad.csv", "kind,document,item,quantity\norder,PO-1,,1\n")

@@ -118,3 +118,26 @@ test "every row that's written is read back, whatever separates its cells" (rows
     expect Set.of(line.references) == Set.of(expected)
   }
 }
+
+fn file_of(rows: [Text]) -> Text { "kind,document,item,quantity\n{rows.join("")}" }
+
+test "however two exports overlap, no row is counted twice" (written: List<Written>, a: u8, b: u8) {
+  rows = written.map(row => "{row.kind.name},{row.document.name},{row.item.name},{row.quantity}\n")
+  first_end = Int(a) % (rows.size + 1)
+  (first, second) = (rows[..first_end], rows[Int(b) % (first_end + 1)..])
+
+  var papers = read(file_of(first))
+  _ = read_into(edit papers, file_of(second)) catch _ {
+    expect second.any(row => first.has(row))
+    return
+  }
+
+  expect papers.lines == read(file_of(rows)).lines
+}
+
+test "a document may go on in another file, with a like line if that is numbered" {
+  var papers = read(file_of(["order,A,pen,1\n", "order,A,pen,1\n"]))
+  _ = read_into(edit papers, "kind,document,item,quantity,line\norder,A,pen,2,\norder,A,pen,1,4")
+  expect papers.lines.map(line => (line.number, Int(line.quantity)))
+    == [(1, 1), (2, 1), (3, 2), (4, 1)]
+}

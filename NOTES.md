@@ -41,4 +41,6 @@
 - Cells may be separated by commas, semicolons, tabs or bars. Spacing within a cell doesn't matter.
   Columns that aren't known are ignored, with a warning.
 - Items that differ only in case get a remark, but aren't joined.
+- A document may go on in another file. But a row with no line number is refused if an earlier file
+  has the same document, item and quantity. Within one file, like rows are separate lines.
 - It refuses to read one file twice, or to save over any file that has the columns of papers.

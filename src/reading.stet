@@ -40,9 +40,21 @@ fn read_heading(text: Str) -> csv.Reader {
 
 fn read_rows(edit papers: Paperwork, text: Str) -> List<Text> {
   var reader = read_heading(text)
+  earlier = Set.of(papers.lines.map(line => (line.document, line.item, line.quantity)))
   while reader.next() {
     if reader.row.all(each => tidy(each).is_empty()) { continue }
     row = read_row(reader)
+
+    // Exports often overlap, and without a number a repeat would pass for one more line.
+    if row.line_number is none
+        and earlier.has((DocumentKey(row.kind, row.document), row.item, row.quantity)) {
+      fail mistake(
+        reader,
+        "an earlier file has {row.quantity} of {row.item} on {row.kind.noun} {row.document} too. "
+          + "If this is another line, give it a line number",
+      )
+    }
+
     papers.add(row) catch clash { fail mistake(reader, describe(clash, row)) }
   }
 

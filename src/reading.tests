@@ -141,3 +141,13 @@ test "a document may go on in another file, with a like line if that is numbered
   expect papers.lines.map(line => (line.number, Int(line.quantity)))
     == [(1, 1), (2, 1), (3, 2), (4, 1)]
 }
+
+test "a code that was pasted with an invisible character is the same code" {
+  papers = read("""
+    kind,document,item,quantity,order_ref
+    order,PO-1,pen,1,
+    delivery,D,pen\u{200b},1,PO-\u{200e}1
+    """)
+  expect papers.lines[1].item == "pen"
+  expect papers.lines[1].references.map(each => each.document) == [papers.lines[0].document]
+}

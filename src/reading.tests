@@ -151,3 +151,11 @@ test "a code that was pasted with an invisible character is the same code" {
   expect papers.lines[1].item == "pen"
   expect papers.lines[1].references.map(each => each.document) == [papers.lines[0].document]
 }
+
+test "no invisible character changes a cell, wherever it is" {
+  for code in 0..0x11_0000 {
+    char = Char.of(u32(code)) else continue
+    if not unicode.is_default_ignorable(char) { continue }
+    expect tidy("{char}P{char}O {char} e{char}\u{301}{char}") == "PO \u{e9}"
+  }
+}

@@ -38,8 +38,8 @@
   refused, since they mean different things in different countries.
 - A document can't repeat a line number, have two dates, or refer to one of its own kind.
 - Commas and semicolons separate references, so a document whose number has one can't be named.
-- Cells may be separated by commas, semicolons, tabs or bars. Spacing within a cell doesn't matter.
-  Columns that aren't known are ignored, with a warning.
+- Cells may be separated by commas, semicolons, tabs or bars. Extra spaces in a cell don't matter,
+  and invisible characters are dropped. Columns that aren't known are ignored, with a warning.
 - Items that differ only in case get a remark, but aren't joined.
 - A document may go on in another file. But a row with no line number is refused if an earlier file
   has the same document, item and quantity. Within one file, like rows are separate lines.

@@ -153,7 +153,8 @@ fn required_cell(reader: csv.Reader, column: Str) -> Text {
 
 // Removes differences that nobody can see, and characters that are unsafe to print.
 fn tidy(text: Str) -> Text {
-  words = unicode.split_where(text, c => c.is_space() or c.is_unsafe_to_print())
+  visible = unicode.split_where(text, unicode.is_default_ignorable).join("")
+  words = unicode.split_where(visible, c => c.is_space() or c.is_unsafe_to_print())
   unicode.nfc(words.filter(word => not word.is_empty()).join(" "))
 }
 

@@ -103,3 +103,11 @@ test "the largest quantities are added up and written in full" {
   expect report.lines()[1] == "  1,999,999,999,998 billed, never arrived"
   expect report.contains("  ! pen: 999,999,999,999 billed, never arrived (I line 2)\n")
 }
+
+test "documents of different kinds that have one number are told apart" {
+  report = text(Findings(papers_of("order,1,pen,5\ndelivery,1,pen,5,1\ninvoice,I,pen,5")))
+  expect report.lines()[7..] == [
+    "  pen: 5 from order 1 line 1 to delivery note 1 line 1 (stated)",
+    "  pen: 5 from delivery note 1 line 1 to I line 1 (inferred)",
+  ]
+}

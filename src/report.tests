@@ -111,3 +111,10 @@ test "documents of different kinds that have one number are told apart" {
     "  pen: 5 from delivery note 1 line 1 to I line 1 (inferred)",
   ]
 }
+
+test "no two lines have one name" (places: List<(paperwork.Kind, Bool)>) {
+  rows = places.map(((kind, is_first)) => "{kind.name},{if is_first { 1 } else { 2 }},pen,1\n")
+  papers = papers_of(rows.join(""))
+  names = List.filled_by(papers.lines.size, line => papers.line_name(line))
+  expect Set.of(names).size == names.size
+}

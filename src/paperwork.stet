@@ -111,7 +111,15 @@ pub fn Paperwork.find_line(self, key: DocumentKey, number: Int) -> Size? {
   try @line_by_number.get((key, number))
 }
 
+// Returns the number of a line's document, after its kind if another kind has that number too.
+pub fn Paperwork.document_name(self, line: Size) -> Text {
+  key = @lines[line].document
+  number = @documents[@document_of(line)].number
+  namesakes = Kind.all.count(kind => @document_by_key.has(DocumentKey { ..key, kind }))
+  if namesakes > 1 { "{key.kind.noun} {number}" } else { number }
+}
+
 // Returns a name such as "PO-7 line 2".
 pub fn Paperwork.line_name(self, line: Size) -> Text {
-  "{@documents[@document_of(line)].number} line {@lines[line].number}"
+  "{@document_name(line)} line {@lines[line].number}"
 }

@@ -22,10 +22,9 @@ fn broken_references(papers: Paperwork) -> List<Remark> {
     for reference in line.references {
       target = "{reference.document.kind.noun} {reference.as_written}"
       if papers.find_document(reference.document) is none {
-        number = papers.documents[papers.document_of(at)].number
         remarks.push(Remark {
           line: at,
-          text: "{number} refers to {target}, which wasn't supplied.",
+          text: "{papers.document_name(at)} refers to {target}, which wasn't supplied.",
         })
 
         continue

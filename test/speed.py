@@ -1,0 +1,50 @@
+#!/usr/bin/env python3
+"""Checks that $PROGRAM matches years of dated papers for one item in seconds, and that it finds just
+the units that were lost."""
+import datetime
+import os
+import random
+import subprocess
+
+# Each run takes a few seconds. When the time grew with the cube of the lines, it took many minutes.
+TIME_LIMIT = 60
+
+
+def generate(line_count, orders_a_day, referenced):
+    """Returns rows with partial deliveries and combined invoices, and how many units never came.
+    `referenced` is the share of deliveries and invoices that name their orders."""
+    rng = random.Random(1)
+    rows, unbilled, lost, number = [], {}, 0, 0
+
+    def add(kind, document, quantity, days_later, orders):
+        date = datetime.date(2020, 1, 1) + datetime.timedelta(number // orders_a_day + days_later)
+        references = ";".join(orders) if rng.random() < referenced else ""
+        rows.append(f"{kind},{document},gloves,{quantity},{date},{references}\n")
+
+    while len(rows) < line_count or unbilled:
+        number += 1
+        order, quantity = f"PO-{number}", rng.randint(1, 50)
+        add("order", order, quantity, 0, [])
+        first = rng.choice([quantity, rng.randint(1, quantity)])
+        for box, part in enumerate([first, quantity - first]):
+            if rng.random() < 0.03:
+                lost += part
+            elif part > 0:
+                add("delivery", f"DN-{number}-{box}", part, 3 + box * rng.randrange(30), [order])
+        unbilled[order] = quantity
+        if rng.random() < 0.5:
+            add("invoice", f"INV-{number}", sum(unbilled.values()), 35, unbilled)
+            unbilled = {}
+    return rows, lost
+
+
+def check(**shape):
+    rows, lost = generate(line_count=10_000, **shape)
+    text = "kind,document,item,quantity,date,order_ref\n" + "".join(rows)
+    command = [os.environ["PROGRAM"], "--text"]
+    report = subprocess.run(command, input=text, text=True, stdout=subprocess.PIPE, check=True, timeout=TIME_LIMIT)
+    total = report.stdout.splitlines()[1]
+    assert total == f"  {lost:,} billed, never arrived", (shape, total, lost)
+
+
+check(orders_a_day=1, referenced=0)

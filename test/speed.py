@@ -48,3 +48,6 @@ def check(**shape):
 
 
 check(orders_a_day=1, referenced=0)
+check(orders_a_day=1, referenced=0.5)
+check(orders_a_day=10, referenced=0.2)
+check(orders_a_day=3, referenced=0.9)

@@ -32,6 +32,8 @@
   one cluster when no units link them.
 - Dates are in sequence unless a delivery is dated more than 14 days before its order, or an invoice
   more than 14 days before its delivery. Undated documents count as the newest, in the order given.
+- An equal quantity doesn't sway a guess between two dated lines that are more than 200 places apart,
+  when their item's lines are put in order of date.
 - Lines may be reordered within their document to reduce crossings. Each keeps its number.
 - The same input always gives the same picture.
 - A quantity is from 0 to 999,999,999,999, and may end in `.0` or `.00`. `12.000` and `1,200` are

@@ -17,9 +17,14 @@ const days_of_grace = 14
 // One unit on a named link outweighs all the tied units that it could push aside.
 const named_points = 1 << 50
 
-// `days` has the date of each line's document, counted from 1970.
-type Matcher { lines: [Line], days: List<i32?> }
-  claim @days.size == @lines.size
+// Among an item's many lines, some far apart are bound to have equal quantities. Pairing those puts
+// later lines out of sequence, and undoing that takes time that grows with the cube of the lines.
+const max_places_apart = 200
+
+// `days` has the date of each line's document, counted from 1970. A dated line's place is how many
+// of its item's lines have an earlier date.
+type Matcher { lines: [Line], days: List<i32?>, places: List<Size?> }
+  claim @days.size == @lines.size, @places.size == @lines.size
 
 fn Matcher.new(papers: Paperwork) -> Matcher {
   epoch = time.date(Moment.epoch())
@@ -27,7 +32,21 @@ fn Matcher.new(papers: Paperwork) -> Matcher {
     papers.documents[papers.document_of(line)].date.map(date => i32(time.days_between(epoch, date)))
   })
 
-  Matcher { lines: papers.lines, days }
+  Matcher { lines: papers.lines, days, places: places_by_date(papers.lines, days) }
+}
+
+fn places_by_date(lines: [Line], days: [i32?]) -> List<Size?> {
+  claim result.size == lines.size
+
+  var places: List<Size?> = List.filled(lines.size, none)
+  for _, positions in positions_by_item(lines) {
+    item_days = positions.filter_map(line => days[line]).sorted()
+    for line in positions {
+      places[line] = days[line].map(day => item_days.partition_point(other => other < day))
+    }
+  }
+
+  places
 }
 
 // Divides every delivered unit into lots.
@@ -418,7 +437,7 @@ fn Matcher.score(self, before: Chain, pass: Pass, partner: Size, is_favored: Boo
       points_for(evidence.order_to_invoice),
       point_if(@is_in_sequence(left, right)),
       point_if(is_favored or before.partner(side) == partner),
-      point_if(@lines[left].quantity == @lines[right].quantity),
+      point_if(@lines[left].quantity == @lines[right].quantity and @are_near(left, right)),
     ],
   }
 }
@@ -452,4 +471,9 @@ fn Matcher.has_named_order(self, chain: Chain) -> Bool {
 fn Matcher.is_in_sequence(self, left: Size, right: Size) -> Bool {
   (some(first), some(second)) = (@days[left], @days[right]) else return true
   Int(second) + days_of_grace >= first
+}
+
+fn Matcher.are_near(self, a: Size, b: Size) -> Bool {
+  (some(first), some(second)) = (@places[a], @places[b]) else return true
+  (first - second).abs() <= max_places_apart
 }

@@ -127,6 +127,16 @@ test "an invoice may be dated 14 days before its delivery, and an undated one is
   expect outcome("{rows}9999-12-31").starts_with("D ~5~ J;")
 }
 
+test "an equal quantity counts up to 200 places apart, or at any distance without a date" {
+  rows = "order,A,pen,9,,,,2027-01-01\norder,B,pen,5,,,,2027-01-02\n"
+    + "order,C,ink,1,,,,2027-01-03\n"
+    + "order,C,pen,1,,,,2027-01-03\n".repeat(199)
+  one_more = "order,C,pen,1,,,,2027-01-03\n"
+  expect outcome("{rows}delivery,D,pen,5,,,,2027-01-04").starts_with("B ~5~ D;")
+  expect outcome("{rows}{one_more}delivery,D,pen,5,,,,2027-01-04").starts_with("A ~5~ D;")
+  expect outcome("{rows}{one_more}delivery,D,pen,5").starts_with("B ~5~ D;")
+}
+
 expect outcome("") == ""
 expect outcome("order,A,pen,0\ndelivery,D,pen,0,A\ninvoice,I,pen,0") == ""
 

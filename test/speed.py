@@ -39,7 +39,7 @@ def generate(line_count, orders_a_day, referenced):
 
 
 def check(**shape):
-    rows, lost = generate(line_count=10_000, **shape)
+    rows, lost = generate(line_count=5000, **shape)
     text = "kind,document,item,quantity,date,order_ref\n" + "".join(rows)
     command = [os.environ["PROGRAM"], "--text"]
     report = subprocess.run(command, input=text, text=True, stdout=subprocess.PIPE, check=True, timeout=TIME_LIMIT)

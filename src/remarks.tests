@@ -24,3 +24,11 @@ test "an invoice and its delivery note can disagree on the order" {
   // Here an earlier delivery has used up the order.
   expect remarks_on("delivery,E,pen,1,A\n{rows}") == expected
 }
+
+// D could have come for C, and then I would be covered. But it's guessed to be for A.
+test "a shortfall that comes from a guess isn't given as certain" {
+  rows = "order,A,pen,4\norder,B,pen,2\norder,C,pen,2\ndelivery,D,pen,3\ndelivery,E,pen,3,A;B"
+  expect remarks_on("{rows}\ninvoice,I,pen,3,B;C\ninvoice,J,pen,3")
+    == "I line 1 may be short only because of how the links were chosen, since E line 1 has "
+      + "units that aren't billed."
+}

@@ -1,3 +1,5 @@
+import random
+import ./findings { Findings }
 import ./matching
 import ./samples { papers_of }
 
@@ -31,4 +33,49 @@ test "a shortfall that comes from a guess isn't given as certain" {
   expect remarks_on("{rows}\ninvoice,I,pen,3,B;C\ninvoice,J,pen,3")
     == "I line 1 may be short only because of how the links were chosen, since E line 1 has "
       + "units that aren't billed."
+}
+
+// Each batch is really ordered, delivered and billed. A document has one line for all its batches,
+// which names either all or none of the documents of each other kind that they're on.
+fn tangled_rows(edit rng: random.Rng) -> Text {
+  batches = List.filled_by(10, _ => (Kind.all.map(_ => rng.below(6)), 1 + rng.below(5)))
+  var rows = ""
+  for kind in Kind.all {
+    for number in 0..6 {
+      own = batches.filter(batch => batch.0[Int(kind)] == number)
+      rows.add("{kind.name},{kind.name}{number},pen,{own.sum(batch => batch.1)}")
+      for other in Kind.all {
+        rows.add(",")
+        one_in = if Int(other) < Int(kind) { 2 } else { 5 }
+        if other == kind or rng.below(one_in) != 0 { continue }
+        for batch in own { rows.add("{other.name}{batch.0[Int(other)]};") }
+      }
+
+      rows.add("\n")
+    }
+  }
+
+  rows
+}
+
+test "an honest supplier is never accused without a word of doubt" (seed: u64) {
+  var rng = random.new(seed)
+  for _ in 0..10 {
+    papers = papers_of(tangled_rows(edit rng))
+    found = Findings(papers)
+    for at, line in papers.lines {
+      remarks = found.remarks_by_document[papers.document_of(at)]
+      is_short = line.kind() == :invoice and found.ledger.stub(at, :left) is not none
+      expect remarks.any(text => text.contains("may be short")) == is_short
+      expect not remarks.any(text => text.contains("the papers disagree"))
+    }
+  }
+}
+
+test "a shortfall that no choice of links would cover gets no word of doubt" {
+  short = "delivery,D,pen,1,A\ninvoice,I,pen,2,A"
+  expect remarks_on(short) == ""
+  expect remarks_on("{short}\ndelivery,E,ink,1") == ""
+  expect remarks_on("{short}\norder,C,pen,1\ndelivery,E,pen,1,C") == ""
+  expect remarks_on("{short},D\ndelivery,E,pen,1") == ""
 }

@@ -25,7 +25,7 @@
 
 ## Other rules
 - An invoice line that names a delivery note is matched with it even if the two name different
-  orders, since the goods did arrive. A remark says that they disagree.
+  orders, since the goods did arrive. A remark points it out.
 - If one line names another, they may be linked even if the other names something else.
 - A link where one line names the other comes before one that's stated through a third document.
 - Orders are linked to invoices only through deliveries. A reference still puts two documents in

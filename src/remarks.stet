@@ -1,7 +1,8 @@
-// Points out what's odd about the papers themselves, which is often the reason for a stub.
+// Points out what's odd about the papers or doubtful in their links, which often explains a stub.
 import unicode
 import ./chains { Lot }
-import ./paperwork { Kind, Paperwork }
+import ./paperwork { Kind, Line, Paperwork }
+import ./references { relation, relation_by_orders }
 
 type Remark { line: Size, text: Text }
 
@@ -10,6 +11,7 @@ pub fn by_document(papers: Paperwork, lots: [Lot]) -> List<Set<Text>> {
   all = broken_references(papers)
     + missing_items(papers)
     + contradictions(papers, lots)
+    + doubtful_shortfalls(papers, lots)
     + near_misses(papers)
   var remarks = List.filled(papers.documents.size, Set<Text>())
   for remark in all { remarks[papers.document_of(remark.line)].add(remark.text) }
@@ -70,14 +72,57 @@ fn missing_items(papers: Paperwork) -> List<Remark> {
   remarks
 }
 
+// Either the papers disagree, or the matcher chose badly among the links that they state.
 fn contradictions(papers: Paperwork, lots: [Lot]) -> List<Remark> {
   lots.filter_map(lot => {
     invoice = try lot.chain.invoice
     if lot.chain.order_to_invoice(papers.lines) != :ruled_out { return none }
-    text = "{papers.line_name(invoice)} bills {papers.line_name(lot.chain.delivery)}, "
-      + "but the papers disagree on its order."
+    text = "{papers.line_name(invoice)} bills units of {papers.line_name(lot.chain.delivery)} "
+      + "that are counted toward another order."
     Remark { line: invoice, text }
   })
+}
+
+// The matcher chooses one side at a time, so it can miss a way to cover an invoice. Any such way
+// starts at a unit that isn't billed: an invoice takes it, which frees a unit for another, and so
+// on.
+fn doubtful_shortfalls(papers: Paperwork, lots: [Lot]) -> List<Remark> {
+  lines = papers.lines
+  lots_by_invoice = lots.group_by(lot => lot.chain.invoice)
+  var unreached_by_item = Map<Text, List<Size>>()
+  for at, line in lines {
+    if line.kind() == :invoice { unreached_by_item.get_or_insert(line.item, []).push(at) }
+  }
+
+  var remarks = List<Remark>()
+  for unbilled in (lots_by_invoice.get(none) else []) {
+    start = unbilled.chain.delivery
+    edit unreached = unreached_by_item.get(lines[start].item) else continue
+    var freed: List<Size> = [start]
+    while freed.pop() is some(delivery) {
+      reached = unreached.filter(invoice => could_bill(lines[delivery], lines[invoice]))
+      unreached.retain(invoice => not could_bill(lines[delivery], lines[invoice]))
+      for invoice in reached {
+        billed = lots_by_invoice.get(invoice) else []
+        freed.append(billed.map(lot => lot.chain.delivery))
+        if billed.sum(lot => lot.units) == lines[invoice].quantity { continue }
+        text = "{papers.line_name(invoice)} may be short only because of how the links were "
+          + "chosen, since {papers.line_name(start)} has units that aren't billed."
+        remarks.push(Remark { line: invoice, text })
+      }
+    }
+  }
+
+  remarks
+}
+
+// It goes by the two lines' own references, and not by the order that the matcher chose.
+fn could_bill(delivery: Line, invoice: Line) -> Bool {
+  match relation(delivery, invoice) {
+    :named => true
+    :open => relation_by_orders(delivery, invoice) != :ruled_out
+    :ruled_out => false
+  }
 }
 
 // Case can matter in an item, as in mW and MW, so these are left for the buyer to judge.

@@ -20,7 +20,7 @@ test remarks_on {
 
 test "an invoice and its delivery note can disagree on the order" {
   rows = "order,C,pen,1\ninvoice,I,pen,1,C,D\ndelivery,D,pen,1,A"
-  expected = "I line 1 bills D line 1, but the papers disagree on its order."
+  expected = "I line 1 bills units of D line 1 that are counted toward another order."
   expect remarks_on(rows) == expected
 
   // Here an earlier delivery has used up the order.

@@ -79,3 +79,17 @@ test "a shortfall that no choice of links would cover gets no word of doubt" {
   expect remarks_on("{short}\norder,C,pen,1\ndelivery,E,pen,1,C") == ""
   expect remarks_on("{short},D\ndelivery,E,pen,1") == ""
 }
+
+test "an invoice that an order names isn't covered by another order's goods in silence" {
+  expect remarks_on("order,C,pen,1,,,I\ndelivery,D,pen,1,A\ninvoice,I,pen,1")
+    == "C line 1 names I line 1 and isn't billed in full, but that line is linked to goods for "
+      + "another order."
+
+  // A combined invoice is for both orders.
+  expect remarks_on("order,C,pen,1,,,I\ndelivery,D,pen,2,A;C\ninvoice,I,pen,2") == ""
+}
+
+test "a link that sets a line's own reference aside is pointed out" {
+  expect remarks_on("order,C,pen,1,,D\ndelivery,D,pen,1,B;A\ndelivery,E,pen,1,A")
+    == "D line 1 is linked to C line 1, which names it, though it refers to another order."
+}

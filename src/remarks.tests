@@ -1,7 +1,7 @@
 import random
 import ./findings { Findings }
 import ./matching
-import ./samples { papers_of }
+import ./samples { crowded_papers, papers_of }
 
 fn remarks_on(rows: Str) -> Text {
   papers = papers_of("order,A,pen,1\norder,B,ink,1\n{rows}")
@@ -92,4 +92,41 @@ test "an invoice that an order names isn't covered by another order's goods in s
 test "a link that sets a line's own reference aside is pointed out" {
   expect remarks_on("order,C,pen,1,,D\ndelivery,D,pen,1,B;A\ndelivery,E,pen,1,A")
     == "D line 1 is linked to C line 1, which names it, though it refers to another order."
+}
+
+// Whether a line names documents of the other's kind, and whether it names the other's.
+fn citing(line: Line, other: Line) -> (Bool, Bool) {
+  cited = line.references.map(each => each.document)
+  (cited.any(key => key.kind == other.kind()), cited.has(other.document))
+}
+
+test "a line whose units go where its references don't lead gets a remark" (seed: u64) {
+  var rng = random.new(seed)
+  for _ in 0..20 {
+    papers = crowded_papers(edit rng)
+    lines = papers.lines
+    lots = matching.find_lots(papers)
+    remarks = by_document(papers, lots).flat_map(texts => texts.keys())
+    for link in samples.matched(papers).links {
+      for (line, other) in [(link.left, link.right), (link.right, link.left)] {
+        opening = "{papers.line_name(line)} is linked to {papers.line_name(other)},"
+        is_set_aside = citing(lines[line], lines[other]) == (true, false)
+        expect remarks.any(text => text.starts_with(opening)) == is_set_aside
+      }
+    }
+
+    // An order with no units on any link can't be what its invoice is shown to bill.
+    for lot in lots {
+      (some(taken), some(invoice)) = (lot.chain.order, lot.chain.invoice) else continue
+      if citing(lines[taken], lines[invoice]).1 or citing(lines[invoice], lines[taken]).1 {
+        continue
+      }
+
+      for at, order in lines {
+        if order.kind() != :order or lots.any(other => other.chain.has(at)) { continue }
+        opening = "{papers.line_name(at)} names {papers.line_name(invoice)} "
+        expect remarks.any(text => text.starts_with(opening)) == citing(order, lines[invoice]).1
+      }
+    }
+  }
 }

@@ -49,14 +49,14 @@ pub fn relation(a: Line, b: Line) -> Relation {
   if refers_to(a, b.kind()) or refers_to(b, a.kind()) { :ruled_out } else { :open }
 }
 
-fn names(line: Line, other: Line) -> Bool {
+pub fn names(line: Line, other: Line) -> Bool {
   line.references.any(reference => {
     reference.document == other.document
       and (reference.line_number is none or reference.line_number == other.number)
   })
 }
 
-fn refers_to(line: Line, kind: Kind) -> Bool {
+pub fn refers_to(line: Line, kind: Kind) -> Bool {
   line.references.any(reference => reference.document.kind == kind)
 }
 

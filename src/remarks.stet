@@ -2,7 +2,7 @@
 import unicode
 import ./chains { Lot }
 import ./paperwork { Kind, Line, Paperwork }
-import ./references { relation, relation_by_orders }
+import ./references { names, refers_to, relation, relation_by_orders }
 
 type Remark { line: Size, text: Text }
 
@@ -11,6 +11,8 @@ pub fn by_document(papers: Paperwork, lots: [Lot]) -> List<Set<Text>> {
   all = broken_references(papers)
     + missing_items(papers)
     + contradictions(papers, lots)
+    + overruled_references(papers, lots)
+    + displaced_orders(papers, lots)
     + doubtful_shortfalls(papers, lots)
     + near_misses(papers)
   var remarks = List.filled(papers.documents.size, Set<Text>())
@@ -81,6 +83,54 @@ fn contradictions(papers: Paperwork, lots: [Lot]) -> List<Remark> {
       + "that are counted toward another order."
     Remark { line: invoice, text }
   })
+}
+
+// It's enough for one line to name the other, even if that one names something else.
+fn overruled_references(papers: Paperwork, lots: [Lot]) -> List<Remark> {
+  var remarks = List<Remark>()
+  for lot in lots {
+    for partner in [lot.chain.order, lot.chain.invoice].filter_map(each => each) {
+      for (at, other_at) in [(lot.chain.delivery, partner), (partner, lot.chain.delivery)] {
+        (line, other) = (papers.lines[at], papers.lines[other_at])
+        if names(line, other) or not refers_to(line, other.kind()) { continue }
+        text = "{papers.line_name(at)} is linked to {papers.line_name(other_at)}, which names it, "
+          + "though it refers to another {other.kind().noun}."
+        remarks.push(Remark { line: at, text })
+      }
+    }
+  }
+
+  remarks
+}
+
+// An invoice that an order names may bill other orders too, so it isn't kept from their goods. But
+// those may then hide that the order's own never arrived.
+fn displaced_orders(papers: Paperwork, lots: [Lot]) -> List<Remark> {
+  lines = papers.lines
+  billed_by_item = lots
+    .filter(lot => lot.chain.invoice is not none)
+    .group_by(lot => lines[lot.chain.delivery].item)
+  var remarks = List<Remark>()
+  for at, order in lines {
+    if order.kind() != :order or not refers_to(order, :invoice) { continue }
+    billed = billed_by_item.get(order.item) else continue
+    if chains.count_through(billed, at) == order.quantity { continue }
+    for lot in billed {
+      invoice = lot.chain.invoice else panic("these lots are billed")
+      if not names(order, lines[invoice]) or lot.chain.order_to_invoice(lines) == :named {
+        continue
+      }
+
+      is_for_another =
+        lot.chain.order is not none or relation(order, lines[lot.chain.delivery]) == :ruled_out
+      if not is_for_another { continue }
+      text = "{papers.line_name(at)} names {papers.line_name(invoice)} and isn't billed in full, "
+        + "but that line is linked to goods for another order."
+      remarks.push(Remark { line: at, text })
+    }
+  }
+
+  remarks
 }
 
 // The matcher chooses one side at a time, so it can miss a way to cover an invoice. Any such way

@@ -35,14 +35,18 @@ Write a row for each line of each document, in UTF-8:
 ## How it matches
 1. References come first. A link is solid if one line names the other, or if references tie both to
    the same third document, as when an invoice and a delivery note name one order.
-2. A line that has references is never guessed to belong elsewhere. An invoice for one order isn't
-   guessed to cover goods that came for another. What it can't find hangs as a stub.
+2. A line that has references is never guessed to belong elsewhere. An invoice that names one order
+   isn't guessed to cover goods that came for another. What it can't find hangs as a stub.
 3. The rest is inferred within each item. A guess prefers what suits the references on the other
    side, then dates in sequence, then an equal quantity, and then the oldest line.
 
 A dashed link is a guess, so check it. When references are sparse, a shortfall may hang on a
 different line for that item than the one at fault. A remark under a cluster points out references
 that lead nowhere or contradict each other.
+
+**Read the remarks before you dispute a bill.** Where references allow several links, the matcher
+can miss a choice that would match everything, and leave stubs on papers that agree. An invoice line
+that may be short for that reason gets a remark. The other kinds of stub don't.
 
 ## What's proved, and what isn't
 The proofs run from the lines that were read to the findings that the picture and the report are
@@ -57,10 +61,12 @@ src/chains.stet for just what "stated" and "first" mean.
 - Stated references come first. If a delivered unit could have a stated link, it's only guessed or
   left hanging when stated links have used up the line at the other end. That covers two lines where
   one names the other, and two that are tied through the order or invoice that the unit has on its
-  other side. Named links come before tied ones in the same way.
+  other side. A unit with no order line is tied to an invoice if both refer to one order, even one
+  that wasn't supplied. Named links come before tied ones in the same way.
 - A link is solid if it's stated in one of those ways, and is otherwise marked as a guess.
 - No link goes against a line's references, unless the line at its other end names it. No guess lets
-  an invoice for one order take goods that came for another.
+  an invoice that names one order take goods that are linked to another. If it's only the order that
+  names the invoice, such a guess is allowed, and gets a remark (see NOTES.md).
 - The ledger holds the lines that were read, and exactly the units that the matcher placed. The
   matcher never proposes a link that the ledger refuses.
 - Each stub has the right count and kind, so an invoice line's unmatched units, and no others, are
@@ -74,11 +80,14 @@ only tested.
 **Only tested:**
 - Reading the CSV into lines and documents.
 - The choice among stated links where references allow several, and which guesses are made, if any.
-  The matcher is compared with slow models on generated papers. It may not make the most links solid
-  (see NOTES.md).
+  The matcher is compared with slow models on generated papers. It may not make the most links solid,
+  or leave the fewest stubs (see NOTES.md).
+- The remarks, including that each invoice line that's wrongly short has one.
 - Which documents share a cluster, that no link leaves its cluster, and each cluster's verdict.
 - The ordering, which reduces crossings but may not find the fewest.
 - That the picture and the report show the findings. test/audit.py reads back the SVG of over 20,000
   lines, with its counts, dashes, marks, headings and totals. src/report.tests adds up the report.
 
-Ten thousand lines take under a second. If they're all for one item, they take about ten.
+Ten thousand lines for hundreds of items take under a second, and for one item about five seconds.
+Hundreds of dated lines for one item are slower if they have few references and their quantities
+don't correspond. Ten thousand of those take from 15 seconds to a few minutes.

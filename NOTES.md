@@ -18,8 +18,8 @@
 - **If an order names an invoice, may that invoice still be guessed to bill another order?** Here it
   may, since it could be a combined invoice. So if the order's goods never came, others can cover
   the bill, and only a dashed link and a remark show it. Forbidding it would raise false alarms.
-- **Should `n/a` or `-` in a reference cell mean no reference?** Here it names a document that wasn't
-  supplied, with a remark. So the line hangs, or is tied to another line that says the same.
+- **Should `n/a` or `-` in a reference cell mean no reference?** Here it names a document that
+  wasn't supplied, with a remark. So the line hangs, or is tied to another line that says the same.
 - **How does a delivery line add up?** It has two sides, so it adds up twice: once against the
   orders, and once against the invoices.
 - **Are there returns, credit notes or fractions?** SPEC.md counts units, so a quantity that is
@@ -45,8 +45,8 @@
   one cluster when no units link them.
 - Dates are in sequence unless a delivery is dated more than 14 days before its order, or an invoice
   more than 14 days before its delivery. Undated documents count as the newest, in the order given.
-- An equal quantity doesn't sway a guess between two dated lines that are more than 200 places apart,
-  when their item's lines are put in order of date.
+- An equal quantity doesn't sway a guess between two dated lines that are more than 200 places
+  apart, when their item's lines are put in order of date.
 - Lines may be reordered within their document to reduce crossings. Each keeps its number.
 - The same input always gives the same picture.
 - A quantity is from 0 to 999,999,999,999, and may end in `.0` or `.00`. `12.000` and `1,200` are

@@ -80,8 +80,8 @@ only tested.
 **Only tested:**
 - Reading the CSV into lines and documents.
 - The choice among stated links where references allow several, and which guesses are made, if any.
-  The matcher is compared with slow models on generated papers. It may not make the most links solid,
-  or leave the fewest stubs (see NOTES.md).
+  The matcher is compared with slow models on generated papers. It may not make the most links
+  solid, or leave the fewest stubs (see NOTES.md).
 - The remarks, including that each invoice line that's wrongly short has one.
 - Which documents share a cluster, that no link leaves its cluster, and each cluster's verdict.
 - The ordering, which reduces crossings but may not find the fewest.

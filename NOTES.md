@@ -1,32 +1,11 @@
 # Notes
 
 ## Open questions
-- **May a line whose reference can't be met be matched elsewhere?** SPEC.md only says that stated
-  references take priority. Here it may not, and its units hang as a stub. Otherwise a second
-  invoice for one order could be covered by goods that came for another, and look fine.
-- **Where references allow several stated links, must the choice make the most links solid?** Here
-  it needn't. Say that invoice I names order A and notes D and E, D names A, and invoice J names A.
-  I takes D, and J is guessed onto E, though I on E and J on D would all be solid. Trading one
-  stated link for another like that raised false alarms on honest papers. And if two invoices name
-  the same delivered units, the one that loses doesn't state which order they came for.
-- **Is a false "billed, never arrived" bearable if it comes with a remark?** The matcher chooses one
-  side at a time, and puts stated links first. On honest papers of about 15 lines for one item, with
-  combined lines and half the references, about 1% get one, or 7% if references also point forward.
-  Ruling it out needs a search of all three columns at once, and may cost a stated link. The remark
-  errs toward doubt: a true shortfall gets it too, if unbilled units could be for that invoice by
-  the delivery and invoice lines' own references.
-- **If an order names an invoice, may that invoice still be guessed to bill another order?** Here it
-  may, since it could be a combined invoice. So if the order's goods never came, others can cover
-  the bill, and only a dashed link and a remark show it. Forbidding it would raise false alarms.
-- **Should `n/a` or `-` in a reference cell mean no reference?** Here it names a document that
-  wasn't supplied, with a remark. So the line hangs, or is tied to another line that says the same.
-- **How does a delivery line add up?** It has two sides, so it adds up twice: once against the
-  orders, and once against the invoices.
-- **Are there returns, credit notes or fractions?** SPEC.md counts units, so a quantity that is
-  negative or fractional is refused.
+None.
 
 ## Rules that must always hold
-1. Each line's linked and unmatched units add up exactly to its quantity.
+1. Each line's linked and unmatched units add up exactly to its quantity. A delivery line adds up on
+   each side: once against the orders, and once against the invoices.
 2. No unit is matched twice, so I never see one delivery excuse two bills.
 3. Lines for different items are never joined.
 4. What my papers state comes first. A guess never displaces or contradicts a reference, and a
@@ -35,6 +14,12 @@
 6. The picture shows every link and every unmatched unit, with the right count.
 
 ## Other rules
+- A line whose reference can't be met hangs as a stub, and isn't matched elsewhere.
+- Where references allow several stated links, the choice needn't make the most links solid.
+- A red stub that may come from the choice of links gets a remark, and that's enough. Some true
+  shortfalls get it too. Amber stubs need none, so long as README.md says so.
+- An invoice that an order names may still be guessed to bill another order, since it could be a
+  combined invoice. A remark points it out if the order that names it isn't billed in full.
 - An invoice line that names a delivery note is matched with it even if the two name different
   orders, since the goods did arrive. A remark points it out, but the heading may say that all
   quantities agree.
@@ -51,6 +36,7 @@
 - The same input always gives the same picture.
 - A quantity is from 0 to 999,999,999,999, and may end in `.0` or `.00`. `12.000` and `1,200` are
   refused, since they mean different things in different countries.
+- Negative and fractional quantities are refused, so there are no returns or credit notes.
 - A document can't repeat a line number, have two dates, or refer to one of its own kind.
 - Commas and semicolons separate references, so a document whose number has one can't be named.
 - Cells may be separated by commas, semicolons, tabs or bars. Extra spaces in a cell don't matter,

@@ -46,7 +46,7 @@ that lead nowhere or contradict each other.
 
 **Read the remarks before you dispute a bill.** Where references allow several links, the matcher
 can miss a choice that would match everything, and leave stubs on papers that agree. An invoice line
-that may be short for that reason gets a remark. The other kinds of stub don't.
+that may be short for that reason gets a remark. Amber stubs can arise in the same way, and get none.
 
 ## What's proved, and what isn't
 The proofs run from the lines that were read to the findings that the picture and the report are

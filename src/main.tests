@@ -123,3 +123,73 @@ test "a column that isn't known gets a warning" with scenarios {
     expect result.stderr == "untangle: standard input: ignoring these columns: po\n"
   })
 }
+
+const columns = "kind,document,item,quantity,order_ref,delivery_ref,invoice_ref"
+
+fn expect_report(rows: Str, expected: Str) {
+  with_tool(() => {
+    expect run_command("--text", input: "{columns}\n{rows}\n") == CommandResult { stdout: expected }
+  })
+}
+
+test "n/a for a delivery note doesn't accuse an honest supplier" with scenarios {
+  rows = """
+    order,PO-1,gloves,10,,,
+    delivery,DN-1,gloves,10,PO-1,,
+    invoice,INV-1,gloves,10,PO-1,n/a,
+    """
+  expect_report(rows, """
+    3 lines on 3 documents, in 1 cluster
+      0 billed, never arrived
+      0 not billed
+      0 not ordered
+      0 not delivered
+
+    Cluster 1: all quantities agree
+      gloves: 10 from PO-1 line 1 to DN-1 line 1 (stated)
+      gloves: 10 from DN-1 line 1 to INV-1 line 1 (stated)
+
+    """)
+}
+
+test "every word for no reference is read as none, in any case and any column" with scenarios {
+  rows = """
+    order,PO-1,gloves,10,-,–,—
+    delivery,DN-1,gloves,10,n/a,NA,#N/A
+    invoice,INV-1,gloves,10,N/A,None,-
+    """
+  expect_report(rows, """
+    3 lines on 3 documents, in 1 cluster
+      0 billed, never arrived
+      0 not billed
+      0 not ordered
+      0 not delivered
+
+    Cluster 1: all quantities agree
+      gloves: 10 from PO-1 line 1 to DN-1 line 1 (inferred)
+      gloves: 10 from DN-1 line 1 to INV-1 line 1 (inferred)
+
+    """)
+}
+
+test "only a whole entry means no reference" with scenarios {
+  rows = """
+    order,NA-7,gloves,10,,,
+    delivery,DN-1,gloves,6,NA-7; n/a,,
+    invoice,INV-1,gloves,10,,none; DN-1,
+    """
+  expect_report(rows, """
+    3 lines on 3 documents, in 1 cluster
+      4 billed, never arrived
+      0 not billed
+      0 not ordered
+      4 not delivered
+
+    Cluster 1: something is billed but never arrived
+      ! gloves: 4 not delivered (NA-7 line 1)
+      ! gloves: 4 billed, never arrived (INV-1 line 1)
+      gloves: 6 from NA-7 line 1 to DN-1 line 1 (stated)
+      gloves: 6 from DN-1 line 1 to INV-1 line 1 (stated)
+
+    """)
+}

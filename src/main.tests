@@ -1,4 +1,5 @@
 // These tests run the real main on a simulated machine.
+import random
 import server/scenarios { CommandResult, run_command, write_file }
 
 const orders = "kind,document,item,quantity\norder,PO-1,pen,10\n"
@@ -192,4 +193,55 @@ test "only a whole entry means no reference" with scenarios {
       gloves: 6 from DN-1 line 1 to INV-1 line 1 (stated)
 
     """)
+}
+
+const no_reference: List<Text> = ["n/a", "#n/a", "na", "none", "-", "–", "—"]
+
+// Adds up to two of those words to a cell's list, in mixed case.
+fn padded(cell: Str, edit rng: random.Rng) -> Text {
+  var entries: List<Text> = if cell.is_empty() { [] } else { cell.split(';').map(each => "{each}") }
+  for _ in 0..rng.below(3) {
+    word = no_reference[rng.below(no_reference.size)].char_list().map(char => {
+      if rng.below(2) == 0 { "{char}".upper_ascii() } else { "{char}" }
+    })
+
+    entries.insert(rng.below(entries.size + 1), word.join(""))
+  }
+
+  entries.join([";", ",", " ; ", ", "][rng.below(4)])
+}
+
+// Returns the same papers twice, the second time with those words. Some rows are blank.
+fn plain_and_padded(edit rng: random.Rng) -> (Text, Text) {
+  var plain = "{columns}", with_words = "{columns}"
+  for _ in 0..rng.below(12) {
+    kind = paperwork.Kind.all.get(rng.below(4))
+    start = match kind {
+      some(own) => "\n{own.name},N{rng.below(3)},pen,{rng.below(4)}"
+      none => "\n,,,"
+    }
+
+    plain.add(start)
+    with_words.add(start)
+    for other in paperwork.Kind.all {
+      can_refer = kind is not none and kind != other
+      cell = if can_refer { ["", "", "N0", "N1 line 1", "N1;N2"][rng.below(5)] } else { "" }
+      plain.add(",\"{cell}\"")
+      with_words.add(",\"{padded(cell, edit rng)}\"")
+    }
+  }
+
+  (plain, with_words)
+}
+
+test "a word for no reference never changes the picture or the report" (seed: u64) with scenarios {
+  var rng = random.new(seed)
+  (plain, with_words) = plain_and_padded(edit rng)
+  with_tool(() => {
+    for option in ["", "--text"] {
+      expected = run_command(option, input: plain)
+      expect expected.exit_code == 0
+      expect run_command(option, input: with_words) == expected
+    }
+  })
 }

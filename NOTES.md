@@ -12,6 +12,8 @@ None.
    guess is always dashed.
 5. Every document is drawn once, and no link leaves its cluster.
 6. The picture shows every link and every unmatched unit, with the right count.
+7. Writing "n/a", or another of README.md's words for no reference, in an empty reference cell never
+   changes the picture or the report.
 
 ## Other rules
 - A line whose reference can't be met hangs as a stub, and isn't matched elsewhere.
@@ -39,6 +41,8 @@ None.
 - Negative and fractional quantities are refused, so there are no returns or credit notes.
 - A document can't repeat a line number, have two dates, or refer to one of its own kind.
 - Commas and semicolons separate references, so a document whose number has one can't be named.
+- A document whose number is a word for no reference can only be named with a line: `NA line 1`.
+- A row is skipped as blank if its reference cells name nothing and its other cells are empty.
 - Cells may be separated by commas, semicolons, tabs or bars. Extra spaces in a cell don't matter,
   and invisible characters are dropped. Columns that aren't known are ignored, with a warning.
 - Documents of different kinds may have one number. The report and the remarks then give the kind.

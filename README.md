@@ -32,6 +32,9 @@ Write a row for each line of each document, in UTF-8:
 | `date` | Optional. The document's date, as in `2027-01-31`, on any of its rows |
 | `description` | Optional. It's shown, and plays no part in matching. |
 
+In the three reference columns, `n/a`, `#n/a`, `na`, `none`, `-`, `–` and `—` mean no reference, in
+any case. Only a whole entry counts, so `PO-1; n/a` names PO-1 alone, and `NA-7` is a reference.
+
 ## How it matches
 1. References come first. A link is solid if one line names the other, or if references tie both to
    the same third document, as when an invoice and a delivery note name one order.

@@ -13,6 +13,8 @@ const optional_columns: List<Text> = [
   "line", "date", "description", "order_ref", "delivery_ref", "invoice_ref",
 ]
 
+const words_for_no_reference: List<Text> = ["n/a", "#n/a", "na", "none", "-", "–", "—"]
+
 // Adds the lines in `text`, and returns the names of the columns that it didn't know.
 pub fn read_into(edit papers: Paperwork, text: Str) -> List<Text> {
   read_rows(edit papers, text) catch csv.ParseError(error) {
@@ -42,7 +44,7 @@ fn read_rows(edit papers: Paperwork, text: Str) -> List<Text> {
   var reader = read_heading(text)
   earlier = Set.of(papers.lines.map(line => (line.document, line.item, line.quantity)))
   while reader.next() {
-    if reader.row.all(each => tidy(each).is_empty()) { continue }
+    if is_blank_row(reader) { continue }
     row = read_row(reader)
 
     // Exports often overlap, and without a number a repeat would pass for one more line.
@@ -61,6 +63,18 @@ fn read_rows(edit papers: Paperwork, text: Str) -> List<Text> {
   reader.names.filter(
     name => not (name.is_empty() or required_columns.has(name) or optional_columns.has(name))
   )
+}
+
+// A spreadsheet's formula may fill a reference column with #N/A below the last line.
+fn is_blank_row(reader: csv.Reader) -> Bool {
+  for at, column in reader.names {
+    text = tidy(reader.row[at])
+    holds_references = Kind.all.any(kind => column == reference_column(kind))
+    is_blank = if holds_references { reference_entries(text).is_empty() } else { text.is_empty() }
+    if not is_blank { return false }
+  }
+
+  true
 }
 
 fn describe(clash: Clash, row: Row) -> Text {
@@ -105,20 +119,25 @@ fn read_line_number(reader: csv.Reader) -> Int? {
 fn read_references(reader: csv.Reader, own_kind: Kind) -> List<Reference> {
   var references = List<Reference>()
   for kind in Kind.all {
-    for part in cell(reader, "{kind.name}_ref").replace(",", ";").split(';') {
-      if part.is_blank() { continue }
+    column = reference_column(kind)
+    for entry in reference_entries(cell(reader, column)) {
       if kind == own_kind {
-        fail mistake(
-          reader,
-          "one {kind.noun} can't refer to another, so leave {kind.name}_ref empty",
-        )
+        fail mistake(reader, "one {kind.noun} can't refer to another, so leave {column} empty")
       }
 
-      references.push_unique(parse_reference(kind, part.trim()))
+      references.push_unique(parse_reference(kind, entry))
     }
   }
 
   references
+}
+
+fn reference_column(kind: Kind) -> Text { "{kind.name}_ref" }
+
+// Returns the entries of a cell's list that refer to something.
+fn reference_entries(text: Str) -> List<Text> {
+  entries: List<Text> = text.replace(",", ";").split(';').map(part => "{part.trim()}")
+  entries.filter(entry => not (entry.is_empty() or words_for_no_reference.has(entry.lower_ascii())))
 }
 
 // Reads "PO-7" or "PO-7 line 2".

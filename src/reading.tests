@@ -15,6 +15,10 @@ fn complaint(rows: Str) -> Text {
 test complaint {
   "order,A,,,pen,0,"                    => "accepted"
   "quote,A,,,pen,1,"                    => `2: the kind should be order, delivery or invoice, not "quote"`
+  ",,,,,,#N/A"                          => "accepted"
+  ",,,,,,A; n/a"                        => `2: the kind should be order, delivery or invoice, not ""`
+  ",,,,n/a,,"                           => `2: the kind should be order, delivery or invoice, not ""`
+  "order,A,,n/a,pen,1,"                 => `2: the date should be a date such as 2027-01-31, not "n/a"`
   "order, ,,,pen,1,"                    => "2: the document is empty"
   "order,A,,,,1,"                       => "2: the item is empty"
   "order,A,x,,pen,1,"                   => `2: the line should be a whole number, not "x"`
@@ -57,6 +61,14 @@ test "a cell can hold several references, to documents or to lines" {
     read("kind,document,item,quantity,order_ref\ninvoice,I,pen,1,\"PO 1; po-2 Line 30, #4;\"")
   expect papers.lines[0].references.map(each => (each.document.folded_number, each.line_number))
     == [("po 1", none), ("po-2", 30), ("#4", none)]
+}
+
+test "a word for no reference is ordinary text in a longer entry, and in the other columns" {
+  papers =
+    read("kind,document,item,description,quantity,order_ref\ninvoice,NA,none,-,1,NA line 1;--")
+  line = papers.lines[0]
+  expect papers.documents[0].number == "NA" and line.item == "none" and line.description == "-"
+  expect line.references.map(each => each.document.folded_number) == ["na", "--"]
 }
 
 test "a spreadsheet's export is read, and its other columns are reported" {

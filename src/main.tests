@@ -245,3 +245,62 @@ test "a word for no reference never changes the picture or the report" (seed: u6
     }
   })
 }
+
+test "an order that is billed twice isn't headed as if all were well" with scenarios {
+  rows = """
+    order,PO-1,gloves,10,,,
+    order,PO-2,gloves,10,,,
+    delivery,DN-1,gloves,10,PO-1,,
+    delivery,DN-2,gloves,10,PO-2,,
+    invoice,INV-1,gloves,10,PO-1,DN-1,
+    invoice,INV-2,gloves,10,PO-1,DN-2,
+    """
+  expect_report(rows, """
+    6 lines on 6 documents, in 1 cluster
+      0 billed, never arrived
+      0 not billed
+      0 not ordered
+      0 not delivered
+
+    Cluster 1: quantities agree, but read the remarks
+      gloves: 10 from PO-1 line 1 to DN-1 line 1 (stated)
+      gloves: 10 from PO-2 line 1 to DN-2 line 1 (stated)
+      gloves: 10 from DN-1 line 1 to INV-1 line 1 (stated)
+      gloves: 10 from DN-2 line 1 to INV-2 line 1 (stated)
+      INV-2 line 1 bills units of DN-2 line 1 that are counted toward another order.
+
+    """)
+}
+
+test "a cluster with only remarks comes between the unmatched and those that agree" with scenarios {
+  rows = """
+    order,PO-1,gloves,10,,,
+    delivery,DN-1,gloves,10,PO-1,,
+    invoice,INV-1,gloves,10,,DN-1,
+    order,PO-2,tips,5,,,
+    delivery,DN-2,tips,5,PO-2,,
+    invoice,INV-2,tips,5,,DN-2; DN-9,
+    order,PO-3,flasks,2,,DN-8,
+    """
+  expect_report(rows, """
+    7 lines on 7 documents, in 3 clusters
+      0 billed, never arrived
+      0 not billed
+      0 not ordered
+      2 not delivered
+
+    Cluster 1: some units are unmatched
+      ! flasks: 2 not delivered (PO-3 line 1)
+      PO-3 refers to delivery note DN-8, which wasn't supplied.
+
+    Cluster 2: quantities agree, but read the remarks
+      tips: 5 from PO-2 line 1 to DN-2 line 1 (stated)
+      tips: 5 from DN-2 line 1 to INV-2 line 1 (stated)
+      INV-2 refers to delivery note DN-9, which wasn't supplied.
+
+    Cluster 3: all quantities agree
+      gloves: 10 from PO-1 line 1 to DN-1 line 1 (stated)
+      gloves: 10 from DN-1 line 1 to INV-1 line 1 (stated)
+
+    """)
+}

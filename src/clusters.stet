@@ -26,6 +26,13 @@ pub fn Cluster.lines(self, papers: Paperwork) -> List<Size> {
   @documents.flat_map(document => papers.documents[document].lines)
 }
 
+pub spec fn has_stub(cluster: Cluster, ledger: Ledger) -> Bool {
+  any at in cluster.documents {
+    ledger.papers.documents.get(at) is some(document)
+      and any line in document.lines { any gap: Gap { ledger.lacking(line, gap) != 0 } }
+  }
+}
+
 // How many times the clusters list a document.
 pub spec fn times_listed(clusters: [Cluster], document: Size) -> Int {
   clusters.sum(cluster => cluster.documents.count_of(document))

@@ -19,6 +19,12 @@ pub fn Findings.new(papers: Paperwork) -> Findings {
 
   claim clusters.cover(result.clusters, result.ledger)
 
+  // A cluster is said to agree exactly when the buyer has nothing to read in it.
+  claim every cluster in result.clusters {
+    (cluster.verdict == :agrees)
+      == (not clusters.has_stub(cluster, result.ledger) and result.remarks(cluster).is_empty())
+  }
+
   lots = matching.find_lots(papers)
   ledger = linking.to_ledger(papers, lots)
   Findings {

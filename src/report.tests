@@ -46,13 +46,16 @@ fn Tally.read_entry(edit self, entry: Str) {
   }
 }
 
-fn heading_of(entries: [Str]) -> Str {
+// Returns the heading that a cluster's entries call for, after its rank in the report.
+fn heading_of(entries: [Str]) -> (Int, Str) {
   if entries.any(entry => entry.contains("billed, never arrived")) {
-    return "something is billed but never arrived"
+    return (1, "something is billed but never arrived")
   }
 
-  has_stub = entries.any(entry => entry.starts_with("  ! "))
-  if has_stub { "some units are unmatched" } else { "all quantities agree" }
+  if entries.any(entry => entry.starts_with("  ! ")) { return (2, "some units are unmatched") }
+  are_all_links = entries.all(entry => entry.ends_with("(stated)") or entry.ends_with("(inferred)"))
+  if not are_all_links { return (3, "quantities agree, but read the remarks") }
+  (4, "all quantities agree")
 }
 
 fn supplied_units(papers: Paperwork) -> Map<(Text, Text), Int> {
@@ -73,13 +76,16 @@ test "every line adds up in the report, and so do its headings and totals" (seed
     report = text(found)
     sections = report.split_text("\n\n").map(section => section.lines())
 
-    var tally = Tally {}
+    var tally = Tally {}, ranks = List<Int>()
     for number in 1..sections.size {
       entries = sections[number][1..]
-      expect sections[number][0] == "Cluster {number}: {heading_of(entries)}"
+      (rank, heading) = heading_of(entries)
+      expect sections[number][0] == "Cluster {number}: {heading}"
+      ranks.push(rank)
       for entry in entries { tally.read_entry(entry) }
     }
 
+    expect ranks.is_sorted()
     expect tally.units == supplied_units(papers)
 
     links: List<(Text, Text, Int, Text)> = found.ledger.links.map(link => {

@@ -14,11 +14,14 @@ SVG = "{http://www.w3.org/2000/svg}"
 Row = collections.namedtuple("Row", "kind document line item quantity order_ref delivery_ref")
 Wire = collections.namedtuple("Wire", "left right units is_dashed")
 Stub = collections.namedtuple("Stub", "row units label")
-Verdict = collections.namedtuple("Verdict", "urgency style mark heading")
+Verdict = collections.namedtuple("Verdict", "urgency style color mark heading")
 
-AGREES = Verdict(0, "agrees", "✓", "all quantities agree")
-UNMATCHED = Verdict(1, "unmatched", "≠", "some units are unmatched")
-NEVER_ARRIVED = Verdict(2, "never_arrived", "!", "something is billed but never arrived")
+GREEN, AMBER, RED = "#1c7550", "#8f5a00", "#c0261b"
+
+AGREES = Verdict(0, "agrees", GREEN, "✓", "all quantities agree")
+REMARKED = Verdict(1, "remarked", AMBER, None, "quantities agree, but read the remarks")
+UNMATCHED = Verdict(2, "unmatched", AMBER, "≠", "some units are unmatched")
+NEVER_ARRIVED = Verdict(3, "never_arrived", RED, "!", "something is billed but never arrived")
 
 # What a stub says on each side that faces a column.
 LABELS = {
@@ -98,6 +101,7 @@ class Panel:
     def __init__(self, element, supplied, dashed):
         self.heading, body = element.findall(SVG + "g")
         self.documents, self.rows, self.wires, self.stubs = [], [], [], []
+        self.has_remark = any("remark" in classes(text) for text in body.findall(SVG + "text"))
         self.signs = {}  # each row's style and mark
         self.edges = collections.defaultdict(list)
         self.attached = collections.Counter()
@@ -149,6 +153,8 @@ class Panel:
         self.stubs.append(Stub(row, units, label))
 
     def verdict(self):
+        if self.has_remark and not self.stubs:
+            return REMARKED
         return verdict_of([stub.label for stub in self.stubs])
 
 
@@ -190,13 +196,16 @@ def audit_dashes(wires):
         assert units <= delivery.quantity - sum(vouched[delivery].values()), delivery
 
 
-def audit_headings(panels):
-    """Each cluster is headed by its worst stub, and the most urgent come first."""
+def audit_headings(page, panels):
+    """Each cluster is headed by its worst stub, or else by whether it has a remark, and
+    the most urgent come first."""
     verdicts = [panel.verdict() for panel in panels]
     assert verdicts == sorted(verdicts, reverse=True), "the clusters are out of order"
     for number, (panel, verdict) in enumerate(zip(panels, verdicts), start=1):
         assert texts(panel.heading) == [f"Cluster {number}: {verdict.heading}"], texts(panel.heading)
         assert classes(panel.heading) == [verdict.style], texts(panel.heading)
+        assert "ink" in classes(panel.heading.find(SVG + "text")), texts(panel.heading)
+        assert f".{verdict.style} .ink {{ fill: {verdict.color} }}" in page.find(SVG + "style").text, verdict
 
 
 def audit_header(page, panels, rows):
@@ -231,7 +240,7 @@ def audit(rows):
     for panel in panels:
         audit_rows(panel)
         audit_dashes(panel.wires)
-    audit_headings(panels)
+    audit_headings(page, panels)
     audit_header(page, panels, rows)
     return panels
 
@@ -244,3 +253,14 @@ assert {panel.verdict() for panel in small_clusters} == {AGREES, UNMATCHED, NEVE
 
 (in_order,) = audit([Row(kind, kind, 1, "pen", 5, "", "") for kind in ("order", "delivery", "invoice")])
 assert in_order.verdict() == AGREES
+
+# Both are billed as they were delivered, but the invoice for ink names an order that wasn't supplied.
+remarked, agreeing = audit([
+    Row("order", "PO-1", 1, "pen", 5, "", ""),
+    Row("delivery", "DN-1", 1, "pen", 5, "PO-1", ""),
+    Row("invoice", "INV-1", 1, "pen", 5, "PO-1", "DN-1"),
+    Row("order", "PO-2", 1, "ink", 5, "", ""),
+    Row("delivery", "DN-2", 1, "ink", 5, "PO-2", ""),
+    Row("invoice", "INV-2", 1, "ink", 5, "PO-9", "DN-2"),
+])
+assert (remarked.verdict(), agreeing.verdict()) == (REMARKED, AGREES)

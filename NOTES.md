@@ -14,6 +14,7 @@ None.
 6. The picture shows every link and every unmatched unit, with the right count.
 7. Writing "n/a", or another of README.md's words for no reference, in an empty reference cell never
    changes the picture or the report.
+8. A cluster is headed "all quantities agree" exactly when it has no stub and no remark.
 
 ## Other rules
 - A line whose reference can't be met hangs as a stub, and isn't matched elsewhere.
@@ -23,8 +24,7 @@ None.
 - An invoice that an order names may still be guessed to bill another order, since it could be a
   combined invoice. A remark points it out if the order that names it isn't billed in full.
 - An invoice line that names a delivery note is matched with it even if the two name different
-  orders, since the goods did arrive. A remark points it out, but the heading may say that all
-  quantities agree.
+  orders, since the goods did arrive. A remark points it out.
 - If one line names another, they may be linked even if the other names something else. A remark
   points it out.
 - A link where one line names the other comes before one that's stated through a third document.

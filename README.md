@@ -45,7 +45,9 @@ any case. Only a whole entry counts, so `PO-1; n/a` names PO-1 alone, and `NA-7`
 
 A dashed link is a guess, so check it. When references are sparse, a shortfall may hang on a
 different line for that item than the one at fault. A remark under a cluster points out references
-that lead nowhere or contradict each other.
+that lead nowhere or contradict each other. A cluster with remarks but no stub is headed "quantities
+agree, but read the remarks", in amber. It comes after those with unmatched units, and before those
+headed "all quantities agree".
 
 **Read the remarks before you dispute a bill.** Where references allow several links, the matcher
 can miss a choice that would match everything, and leave stubs on papers that agree. An invoice line
@@ -75,6 +77,8 @@ src/chains.stet for just what "stated" and "first" mean.
 - Each stub has the right count and kind, so an invoice line's unmatched units, and no others, are
   classed as billed but never arrived. The totals and each line's verdict agree with the stubs.
 - Each document and each link is in exactly one cluster.
+- A cluster is classed as "all quantities agree" exactly when it has no stub and no remark, and as
+  "read the remarks" exactly when it has a remark and no stub. Finding the remarks is only tested.
 
 **Checked as it runs:** other indexes, lookups and sums, such as those of the matcher's search. One
 that failed would stop the program before any output. That none fails, and that the search ends, is
@@ -86,7 +90,8 @@ only tested.
   The matcher is compared with slow models on generated papers. It may not make the most links
   solid, or leave the fewest stubs (see NOTES.md).
 - The remarks, including that each invoice line that's wrongly short has one.
-- Which documents share a cluster, that no link leaves its cluster, and each cluster's verdict.
+- Which documents share a cluster, that no link leaves its cluster, the order of the clusters, and
+  which heading a cluster with stubs gets.
 - The ordering, which reduces crossings but may not find the fewest.
 - That the picture and the report show the findings. test/audit.py reads back the SVG of over 20,000
   lines, with its counts, dashes, marks, headings and totals. src/report.tests adds up the report.

@@ -1,15 +1,16 @@
 import random
-import ./samples { matched, messy_papers, papers_of }
+import ./findings { Findings }
+import ./samples { messy_papers, papers_of }
 
 test "clusters are joined by links or references, and the most urgent comes first" {
-  clusters = split(matched(papers_of("""
+  clusters = Findings(papers_of("""
     order,A,pen,1
     delivery,D,pen,1,A
     invoice,I,pen,1
     order,B,pen,1
     order,C,pen,1
     invoice,J,pen,1,C
-    """)))
+    """)).clusters
   expect clusters.map(cluster => cluster.documents) == [[4, 5], [3], [0, 1, 2]]
   expect clusters.map(cluster => cluster.verdict) == [:never_arrived, :unmatched, :agrees]
 }
@@ -26,10 +27,10 @@ fn are_neighbors(ledger: Ledger, a: Size, b: Size) -> Bool {
 
 test "each cluster is exactly what one of its documents leads to" (seed: u64) {
   var rng = random.new(seed)
-  ledger = matched(messy_papers(edit rng))
+  Findings { ledger, clusters, .. } = Findings(messy_papers(edit rng))
   everything = List.filled_by(ledger.papers.documents.size, at => Size(at))
-  clusters = split(ledger)
   expect clusters.flat_map(cluster => cluster.documents).sorted() == everything
+  expect clusters.map(cluster => (Int(cluster.verdict), cluster.documents[0])).is_sorted()
 
   for cluster in clusters {
     var reached: List<Size> = [cluster.documents[0]]

@@ -1,5 +1,5 @@
 // All that's worked out from the papers, ready to be drawn or printed.
-import ./clusters { Cluster }
+import ./clusters { Cluster, has_remark, has_stub }
 import ./ledger { Ledger }
 import ./linking
 import ./matching
@@ -22,19 +22,25 @@ pub fn Findings.new(papers: Paperwork) -> Findings {
   // A cluster is said to agree exactly when the buyer has nothing to read in it.
   claim every cluster in result.clusters {
     (cluster.verdict == :agrees)
-      == (not clusters.has_stub(cluster, result.ledger) and result.remarks(cluster).is_empty())
+      == (not has_stub(cluster, result.ledger)
+        and not has_remark(cluster, result.remarks_by_document))
+  }
+
+  // One that has only remarks sends her to them.
+  claim every cluster in result.clusters {
+    (cluster.verdict == :remarked)
+      == (not has_stub(cluster, result.ledger) and has_remark(cluster, result.remarks_by_document))
   }
 
   lots = matching.find_lots(papers)
   ledger = linking.to_ledger(papers, lots)
-  Findings {
-    ledger,
-    clusters: clusters.split(ledger),
-    remarks_by_document: remarks.by_document(papers, lots),
-  }
+  remarks_by_document = remarks.by_document(papers, lots)
+  Findings { ledger, clusters: clusters.split(ledger, remarks_by_document), remarks_by_document }
 }
 
 pub fn Findings.remarks(self, cluster: Cluster) -> List<Text> {
+  claim result.is_empty() == not has_remark(cluster, @remarks_by_document)
+
   cluster.documents.flat_map(document => @remarks_by_document[document].keys())
 }
 

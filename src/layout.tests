@@ -1,5 +1,5 @@
 import random
-import ./samples { matched, messy_papers, papers_of }
+import ./samples { clusters_of, matched, messy_papers, papers_of }
 
 test nearest_rising {
   [[1], [5, 7]]       => [1, 6]
@@ -10,7 +10,7 @@ test nearest_rising {
 
 test "a lone card moves down to level its link" {
   result = matched(papers_of("order,A,pen,1\norder,A,ink,1\ndelivery,D,ink,1"))
-  placed = lay_out(result, clusters.split(result)[0]).links[0]
+  placed = lay_out(result, clusters_of(result)[0]).links[0]
   expect placed.left_y == placed.right_y
 }
 
@@ -29,7 +29,7 @@ fn ports(layout: Layout, line: Size, side: Side) -> List<(Int, Int)> {
 test "nothing overlaps, and what touches a row adds up to its quantity" (seed: u64) {
   var rng = random.new(seed)
   result = matched(messy_papers(edit rng))
-  for cluster in clusters.split(result) {
+  for cluster in clusters_of(result) {
     layout = lay_out(result, cluster)
     var bottoms = [0; 3]
     for card in layout.cards {

@@ -1,6 +1,6 @@
 import random
 import ./reading
-import ./samples { matched, messy_papers, papers_of }
+import ./samples { clusters_of, matched, messy_papers, papers_of }
 
 fn plain_crossings(arrangement: Arrangement, links: [Link]) -> Int {
   var count = 0
@@ -20,7 +20,7 @@ test "each document and line is placed once, with no more crossings than before"
   var rng = random.new(seed)
   result = matched(messy_papers(edit rng))
   papers = result.papers
-  for cluster in clusters.split(result) {
+  for cluster in clusters_of(result) {
     arranged = arrange(papers, cluster)
     expect arranged.columns.flat_map(cards => cards.map(card => card.document)).sorted()
       == cluster.documents
@@ -49,14 +49,14 @@ test "a shuffled chain of documents is untangled completely" (seed: u64) {
 
   rng.shuffle(edit rows)
   result = matched(papers_of(rows.join("\n")))
-  for cluster in clusters.split(result) {
+  for cluster in clusters_of(result) {
     expect plain_crossings(arrange(result.papers, cluster), cluster.links) == 0
   }
 }
 
 test "papers that have no crossing keep their order" {
   result = matched(papers_of("order,A,pen,1\norder,A,ink,1\norder,B,pen,1\ndelivery,D,pen,1,B;A"))
-  arranged = arrange(result.papers, clusters.split(result)[0])
+  arranged = arrange(result.papers, clusters_of(result)[0])
   expect arranged.columns[0].map(card => card.lines) == [[0, 1], [2]]
 }
 
@@ -72,7 +72,7 @@ test "a tie between two invoices doesn't leave a crossing" {
     invoice,J,c,1
     invoice,J,b,1
     """))
-  cluster = clusters.split(result)[0]
+  cluster = clusters_of(result)[0]
   expect plain_crossings(arrange(result.papers, cluster), cluster.links) == 0
 }
 
@@ -81,7 +81,7 @@ const example: [u8] = embed "../examples/lab.csv"
 test "the example is drawn with no crossing" {
   var papers = Paperwork()
   _ = reading.read_into(edit papers, example.utf8_lossy())
-  for cluster in clusters.split(matched(papers)) {
+  for cluster in clusters_of(matched(papers)) {
     expect plain_crossings(arrange(papers, cluster), cluster.links) == 0
   }
 }

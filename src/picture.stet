@@ -126,9 +126,9 @@ fn card(ledger: Ledger, frame: Frame, placed: PlacedCard) -> Html {
 }
 
 table mark(verdict: Verdict) -> Str {
-  :agrees        => "✓"
-  :unmatched     => "≠"
-  :never_arrived => "!"
+  :agrees or :remarked => "✓"
+  :unmatched           => "≠"
+  :never_arrived       => "!"
 }
 
 // Small print is cut to fit, and is given in full in the row's tooltip.

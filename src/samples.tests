@@ -1,5 +1,6 @@
 // Paperwork for the tests of several modules.
 import random
+import ./clusters { Cluster }
 import ./ledger { Ledger }
 import ./linking
 import ./matching
@@ -63,4 +64,9 @@ pub fn crowded_papers(edit rng: random.Rng) -> Paperwork {
 
 pub fn matched(papers: Paperwork) -> Ledger {
   linking.to_ledger(papers, matching.find_lots(papers))
+}
+
+// It leaves out the remarks, which play no part in arranging a cluster.
+pub fn clusters_of(ledger: Ledger) -> List<Cluster> {
+  clusters.split(ledger, List.filled(ledger.papers.documents.size, Set<Text>()))
 }

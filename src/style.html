@@ -19,6 +19,7 @@ text { font: 11px "Helvetica Neue", Arial, "Liberation Sans", sans-serif; fill: 
 .unmatched .tint { fill: #fdf2d9 }
 .never_arrived .tint { fill: #fbe0dd }
 .agrees .ink { fill: #1c7550 }
+.remarked .ink { fill: #8f5a00 }
 .unmatched .ink { fill: #8f5a00 }
 .never_arrived .ink { fill: #c0261b }
 .link path, .stub path { fill: none; stroke-width: 2 }

@@ -304,3 +304,52 @@ test "a cluster with only remarks comes between the unmatched and those that agr
 
     """)
 }
+
+test "order 1,234 is refused, and isn't taken for order 1" with scenarios {
+  with_tool(() => {
+    write_file(
+      "in.csv",
+      """
+        {columns}
+        order,1,gloves,10,,,
+        order,1234,gloves,10,,,
+        delivery,DN-1,gloves,10,"1,234",,
+        """,
+    )
+    for options in ["--text", "-o out"] {
+      expect run_command("in.csv {options}") == CommandResult {
+        exit_code: 1,
+        stderr: `untangle: in.csv:4: the order_ref "1,234" has a comma that may be part of a `
+          + "number. If it is, drop the comma. If not, use a semicolon\n",
+      }
+    }
+
+    expect scenarios.read_file("out") is none
+  })
+}
+
+test "a comma that can't be inside a number separates two references" with scenarios {
+  rows = """
+    order,4101,gloves,4,,,
+    order,4102,gloves,6,,,
+    delivery,101,gloves,10,"4101,4102",,
+    order,4103,gloves,3,,,
+    delivery,102,gloves,3,4103,,
+    invoice,INV-1,gloves,13,,"101, 102",
+    """
+  expect_report(rows, """
+    6 lines on 6 documents, in 1 cluster
+      0 billed, never arrived
+      0 not billed
+      0 not ordered
+      0 not delivered
+
+    Cluster 1: all quantities agree
+      gloves: 4 from 4101 line 1 to 101 line 1 (stated)
+      gloves: 6 from 4102 line 1 to 101 line 1 (stated)
+      gloves: 10 from 101 line 1 to INV-1 line 1 (stated)
+      gloves: 3 from 4103 line 1 to 102 line 1 (stated)
+      gloves: 3 from 102 line 1 to INV-1 line 1 (stated)
+
+    """)
+}

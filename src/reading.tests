@@ -171,3 +171,46 @@ test "no invisible character changes a cell, wherever it is" {
     expect tidy("{char}P{char}O {char} e{char}\u{301}{char}") == "PO \u{e9}"
   }
 }
+
+// The numbers that a cell names, or none if it's refused for a comma.
+fn named_by(text: Str, kind: Str, column: Str) -> List<Text>? {
+  papers = read("kind,document,item,quantity,{column}\n{kind},X,pen,1,\"{text}\"") catch e {
+    expect e.file_line == 2 and e.message.starts_with("the {column} \"{tidy(text)}\" has a comma")
+    return none
+  }
+
+  papers.lines[0].references.map(each => each.as_written)
+}
+
+test "a number with thousands is never read in pieces, wherever it stands" (above: u32) {
+  number = (1000 + Int(above)).with_commas()
+  for (before, after) in [("", ""), ("PO-", "/B"), ("A,B; ", ", C"), ("1,2;A line ", "")] {
+    for kind in Kind.all {
+      for other in Kind.all {
+        expect named_by("{before}{number}{after}", kind.name, "{other.name}_ref") is none
+      }
+    }
+  }
+}
+
+test "a comma separates two references unless it's between a digit and just three more" {
+  digit = each("7", "\u{667}", "\u{ff17}")
+  for first in ["1{digit}", "A{digit.repeat(4)}", "{digit}A", "1{digit} "] {
+    for start in ["", " ", "B"] {
+      for count in 1..=5 {
+        for end in ["", "C", "-{digit}"] {
+          second = "{start}{digit.repeat(count)}{end}"
+          named = named_by("{first},{second}", "invoice", "order_ref")
+          if first.ends_with(digit) and start.is_empty() and count == 3 {
+            expect named is none
+          } else {
+            expect named == ["{first.trim()}", "{second.trim()}"]
+          }
+        }
+      }
+    }
+  }
+}
+
+expect named_by("1\u{200b},2\u{200b}34", "invoice", "order_ref") is none
+expect named_by(",234,,567,", "invoice", "order_ref") == ["234", "567"]

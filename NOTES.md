@@ -41,6 +41,7 @@ None.
 - Negative and fractional quantities are refused, so there are no returns or credit notes.
 - A document can't repeat a line number, have two dates, or refer to one of its own kind.
 - Commas and semicolons separate references, so a document whose number has one can't be named.
+- The digits of any script count when a reference such as `1,234` is refused.
 - A document whose number is a word for no reference can only be named with a line: `NA line 1`.
 - A row is skipped as blank if its reference cells name nothing and its other cells are empty.
 - Cells may be separated by commas, semicolons, tabs or bars. Extra spaces in a cell don't matter,

@@ -35,6 +35,11 @@ Write a row for each line of each document, in UTF-8:
 In the three reference columns, `n/a`, `#n/a`, `na`, `none`, `-`, `–` and `—` mean no reference, in
 any case. Only a whole entry counts, so `PO-1; n/a` names PO-1 alone, and `NA-7` is a reference.
 
+Commas separate references too. But a reference cell is refused if it has a comma directly between a
+digit and a run of exactly three digits, as in `1,234`, `PO-1,234` or `101,102`, since that could be
+one number or two. Drop the comma, or use a semicolon. `101, 102`, `4101,4102` and `PO-1,PO-2` each
+name two documents.
+
 ## How it matches
 1. References come first. A link is solid if one line names the other, or if references tie both to
    the same third document, as when an invoice and a delivery note name one order.

@@ -120,7 +120,16 @@ fn read_references(reader: csv.Reader, own_kind: Kind) -> List<Reference> {
   var references = List<Reference>()
   for kind in Kind.all {
     column = reference_column(kind)
-    for entry in reference_entries(cell(reader, column)) {
+    text = cell(reader, column)
+    if has_thousands_comma(text) {
+      fail mistake(
+        reader,
+        "the {column} \"{text}\" has a comma that may be part of a number. "
+          + "If it is, drop the comma. If not, use a semicolon",
+      )
+    }
+
+    for entry in reference_entries(text) {
       if kind == own_kind {
         fail mistake(reader, "one {kind.noun} can't refer to another, so leave {column} empty")
       }
@@ -133,6 +142,19 @@ fn read_references(reader: csv.Reader, own_kind: Kind) -> List<Reference> {
 }
 
 fn reference_column(kind: Kind) -> Text { "{kind.name}_ref" }
+
+// Nobody can tell whether 1,234 is one number or two.
+fn has_thousands_comma(text: Str) -> Bool {
+  var follows_digit = false
+  for part in text.split(',') {
+    chars = part.char_list()
+    leading_digits = chars.find_where(char => not unicode.is_digit(char)) else chars.size
+    if follows_digit and leading_digits == 3 { return true }
+    follows_digit = chars.last() is some(last) and unicode.is_digit(last)
+  }
+
+  false
+}
 
 // Returns the entries of a cell's list that refer to something.
 fn reference_entries(text: Str) -> List<Text> {

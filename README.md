@@ -90,7 +90,8 @@ that failed would stop the program before any output. That none fails, and that 
 only tested.
 
 **Only tested:**
-- Reading the CSV into lines and documents.
+- Reading the CSV into lines and documents, including that `n/a` changes nothing and `1,234` is
+  refused.
 - The choice among stated links where references allow several, and which guesses are made, if any.
   The matcher is compared with slow models on generated papers. It may not make the most links
   solid, or leave the fewest stubs (see NOTES.md).

@@ -1,7 +1,9 @@
 # Notes
 
 ## Open questions
-None.
+- An invoice line names one order, but its delivery came for another. Should it be paid? For now it
+  takes that delivery's surplus first, which is held as not ordered. The rest was ordered and did
+  arrive, so it's paid on the other order, at no more than that order's price.
 
 ## Rules that must always hold
 1. Each line's linked and unmatched units add up exactly to its quantity. A delivery line adds up on
@@ -13,8 +15,12 @@ None.
 5. Every document is drawn once, and no link leaves its cluster.
 6. The picture shows every link and every unmatched unit, with the right count.
 7. Writing "n/a", or another of README.md's words for no reference, in an empty reference cell never
-   changes the picture or the report.
+   changes the picture, the report or the statement.
 8. A cluster is headed "all quantities agree" exactly when it has no stub and no remark.
+9. On every invoice, pay and hold add up exactly to what's billed.
+10. I never pay for a unit that wasn't both ordered and delivered, never pay for one twice, and
+    never pay above its order's price.
+11. Prices never change a link or a stub.
 
 ## Other rules
 - A line whose reference can't be met hangs as a stub, and isn't matched elsewhere.
@@ -51,3 +57,6 @@ None.
 - A document may go on in another file. But a row with no line number is refused if an earlier file
   has the same document, item and quantity. Within one file, like rows are separate lines.
 - It refuses to read one file twice, or to save over any file that has the columns of papers.
+- A price needs a digit on each side of its point, so `.50` and `4.` are refused. So is `n/a`.
+- A pay row of 0.00 is listed. An invoice line for no units has no rows, but `--pay` needs its price.
+- An invoice's payment is red only if money is held, so missing goods that are free don't make it so.

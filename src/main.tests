@@ -353,3 +353,17 @@ test "a comma that can't be inside a number separates two references" with scena
 
     """)
 }
+
+const priced_columns = "kind,document,item,quantity,unit_price,order_ref,delivery_ref"
+
+test "a price that can't be read is refused, with its place and its cell" with scenarios {
+  (kind, price) = (each("order", "invoice"), each("1.200", "4,50", "-1", "£4"))
+  with_tool(() => {
+    write_file("papers.csv", "{priced_columns}\n{kind},PO-1,gloves,10,\"{price}\",,\n")
+    expect run_command("papers.csv --text") == CommandResult {
+      exit_code: 1,
+      stderr: "untangle: papers.csv:2: the unit_price should be a price such as 4.50, "
+        + "from 0 to 999999999.99, not \"{price}\"\n",
+    }
+  })
+}

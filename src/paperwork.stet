@@ -1,6 +1,7 @@
 // The orders, delivery notes and invoices, as the buyer supplied them.
 import time
 import unicode
+import ./money { Price }
 
 // The cases are in the order of the picture's columns.
 pub table Kind | noun: Str {
@@ -30,6 +31,7 @@ pub data Line {
   item: Text,
   description: Text,
   quantity: Quantity,
+  price: Price?,
   references: List<Reference>,
 }
 
@@ -47,6 +49,7 @@ pub data Row {
   item: Text,
   description: Text = "",
   quantity: Quantity,
+  price: Price? = none,
   references: List<Reference> = [],
 }
 
@@ -71,6 +74,7 @@ pub fn Paperwork.add(edit self, row: Row) {
       and line.document.kind == row.kind
       and line.item == row.item
       and line.quantity == row.quantity
+      and line.price == row.price
       and line.references == row.references
   }
 
@@ -96,6 +100,7 @@ pub fn Paperwork.add(edit self, row: Row) {
     item: row.item,
     description: row.description,
     quantity: row.quantity,
+    price: row.price,
     references: row.references,
   })
 }

@@ -2,6 +2,7 @@
 import csv
 import time
 import unicode
+import ./money { Price }
 import ./paperwork { Clash, DocumentKey, Kind, Paperwork, Quantity, Reference, Row }
 
 // A mistake in the input, and the line of the file that it is on.
@@ -10,7 +11,7 @@ pub data Mistake { file_line: Int, message: Text }
 const required_columns: List<Text> = ["kind", "document", "item", "quantity"]
 
 const optional_columns: List<Text> = [
-  "line", "date", "description", "order_ref", "delivery_ref", "invoice_ref",
+  "line", "date", "description", "unit_price", "order_ref", "delivery_ref", "invoice_ref",
 ]
 
 const words_for_no_reference: List<Text> = ["n/a", "#n/a", "na", "none", "-", "–", "—"]
@@ -98,6 +99,7 @@ fn read_row(reader: csv.Reader) -> Row {
     item: required_cell(reader, "item"),
     description: cell(reader, "description"),
     quantity,
+    price: read_price(reader, kind),
     references: read_references(reader, kind),
   }
 }
@@ -114,6 +116,14 @@ fn read_line_number(reader: csv.Reader) -> Int? {
   if text.is_empty() { return none }
   number = parse_whole(text) else fail unreadable(reader, "line", "a whole number")
   number
+}
+
+fn read_price(reader: csv.Reader, kind: Kind) -> Price? {
+  text = cell(reader, "unit_price")
+  if kind == :delivery or text.is_empty() { return none }
+  price = money.parse_price(text)
+    else fail unreadable(reader, "unit_price", "a price such as 4.50, from 0 to 999999999.99")
+  price
 }
 
 fn read_references(reader: csv.Reader, own_kind: Kind) -> List<Reference> {

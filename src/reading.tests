@@ -214,3 +214,15 @@ test "a comma separates two references unless it's between a digit and just thre
 
 expect named_by("1\u{200b},2\u{200b}34", "invoice", "order_ref") is none
 expect named_by(",234,,567,", "invoice", "order_ref") == ["234", "567"]
+
+test "a price may be empty, and is ignored on a delivery row" {
+  papers = read("""
+    kind,document,item,quantity,Unit price
+    order,A,pen,1, 4.5
+    order,A,ink,1,
+    delivery,D,pen,1,see invoice
+    delivery,D,ink,1,3
+    invoice,I,pen,1,0
+    """)
+  expect papers.lines.map(line => line.price) == [450, none, none, none, 0]
+}

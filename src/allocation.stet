@@ -1,7 +1,7 @@
 // Shares out supplies among demands for the best total score. This is the transportation problem,
 // solved by successive shortest paths. The graph library's min_cost_flow won't do, since its one
 // 32-bit cost can't put several goals in strict order.
-part proofs/allocation_units, proofs/allocation_prices
+part allocation_turns, proofs/allocation_units, proofs/allocation_prices
 
 // The score of each unit that's paired, with the most important goal first. No gain in a later
 // goal makes up for a loss in an earlier one. A unit that isn't paired scores zero.
@@ -117,6 +117,25 @@ pub fn allocate<n>(
   claim are_by_demand(result)
   claim passes_over_no_pair(result, demands, supplies, score)
 
+  market = clear_market(demands, supplies, score)
+  shares = list_shares(market.held).sorted_by(share => (share.demand, share.supply))
+  proof prices_show_no_pair_is_passed_over(market, shares, demands, supplies, score)
+  shares
+}
+
+// Serves each demand in turn, and moves the earlier ones wherever that raises the total score.
+fn clear_market<n>(
+  demands: [Int],
+  supplies: [Int],
+  score: fn(Size, Size) -> Score<n>?,
+) -> Market<n> {
+  proved require every wanted in demands { wanted >= 0 }
+  proved require every offered in supplies { offered >= 0 }
+  claim result.is_sound(score), result.stocks(supplies), result.surplus.size == demands.size
+  claim every demand, wanted in demands { held_by(result.held, demand) <= wanted }
+  claim result.is_priced(score)
+  claim every demand in 0..demands.size { result.has_served(demand, demands[demand], score) }
+
   var market = Market<n> {
     spare: copy supplies,
     held: List.filled(supplies.size, Map<Size, Int>()),
@@ -154,9 +173,7 @@ pub fn allocate<n>(
     }
   }
 
-  shares = list_shares(market.held).sorted_by(share => (share.demand, share.supply))
-  proof prices_show_no_pair_is_passed_over(market, shares, demands, supplies, score)
-  shares
+  market
 }
 
 fn list_shares(held: [Map<Size, Int>]) -> List<Share> {

@@ -77,3 +77,54 @@ test "no other allocation scores better" (seed: u64) {
     expect total == best_total(unit_owners, edit supplies, scores)
   }
 }
+
+test "an earlier demand picks first even if several others have to move, however large" {
+  many = 999_999_999_999
+  liked = [[0, 2], [0, 1], [1, 2]]
+  shares = allocate_in_turn([many, many, many], [many, many, many], (demand, supply) => {
+    Score { goals: [1, if liked[demand].has(supply) { 1 } else { 0 }] }
+  })
+
+  expect as_tuples(shares) == [(0, 0, many), (1, 1, many), (2, 2, many)]
+}
+
+// Tries every supply for each single unit, and returns the best total with the first way to get it.
+fn first_best(unit_owners: [Int], edit spare: List<Int>, scores: [List<Int>]) -> (Int, List<Int>) {
+  var best: (Int, List<Int>) = (0, [])
+  owner = unit_owners.first() else return best
+  for supply, score in scores[owner] {
+    if spare[supply] == 0 { continue }
+    spare[supply] -= 1
+    (total, picks) = first_best(unit_owners[1..], edit spare, scores)
+    spare[supply] += 1
+    if total + score > best.0 { best = (total + score, [supply] + picks) }
+  }
+
+  best
+}
+
+test "picking in turn gives the first of the best allocations" (seed: u64) {
+  var rng = random.new(seed)
+  for _ in 0..20 {
+    var demands = List.filled(2 + rng.below(4), 0), supplies = List.filled(2 + rng.below(4), 0)
+    for _ in 0..rng.below(8) {
+      demands[rng.below(demands.size)] += 1
+      supplies[rng.below(supplies.size)] += 1
+    }
+
+    spread = 2 + rng.below(2)
+    scores = demands.map(_ => supplies.map(_ => 1 + rng.below(spread)))
+    shares = allocate_in_turn(demands, supplies, (demand, supply) => {
+      Score { goals: [scores[demand][supply]] }
+    })
+
+    var unit_owners = List<Int>(), picks = List<Int>()
+    for (demand, supply, units) in as_tuples(shares).sorted() {
+      unit_owners.grow_by(units, demand)
+      picks.grow_by(units, supply)
+    }
+
+    for at, wanted in demands { expect unit_owners.count(owner => owner == at) == wanted }
+    expect picks == first_best(unit_owners, edit supplies, scores).1
+  }
+}

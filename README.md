@@ -59,6 +59,17 @@ headed "all quantities agree".
 can miss a choice that would match everything, and leave stubs on papers that agree. An invoice line
 that may be short for that reason gets a remark. Amber stubs can arise in the same way, and get none.
 
+## Whose units are whose
+Where a delivery line has several links on a side, or a surplus, the links alone don't say which
+order a billed unit came from. These rules do, each as far as the ones before it allow:
+
+1. References between invoices and orders decide first. As many units as possible go between an
+   invoice line and an order line where one names the other. Then as few as possible go against a
+   reference, so an invoice that names one order takes a surplus before another order's units.
+2. The delivery line's ordered units are billed before its surplus.
+3. The oldest invoice line is served first, from the oldest order line first. Undated lines count as
+   the newest, and lines of one date go in the order given.
+
 ## What's proved, and what isn't
 The proofs run from the lines that were read to the findings that the picture and the report are
 made from. They cover every run that finishes. Start at `Findings.new` in src/findings.stet, and see

@@ -9,8 +9,8 @@ import ./reading
 
 pub fn papers_of(rows: Str) -> Paperwork {
   var papers = Paperwork()
-  text = "kind,document,item,quantity,order_ref,delivery_ref,invoice_ref,date\n"
-    + rows.lines().map(row => "{row}{",".repeat(7 - row.count(","))}\n").join("")
+  text = "kind,document,item,quantity,order_ref,delivery_ref,invoice_ref,date,unit_price\n"
+    + rows.lines().map(row => "{row}{",".repeat(8 - row.count(","))}\n").join("")
   _ = reading.read_into(edit papers, text) catch e { panic("a bad sample: {e.message}") }
   papers
 }
@@ -60,6 +60,37 @@ pub fn crowded_papers(edit rng: random.Rng) -> Paperwork {
   }
 
   papers_of(rows)
+}
+
+// Small orders and invoices, in any order, that share a few larger deliveries. Every invoice line
+// has a price, which is its row's last cell.
+pub fn priced_rows(edit rng: random.Rng) -> Text {
+  var rows = List<Text>()
+  document_counts = [3, 1 + rng.below(2), 3]
+  for kind in Kind.all {
+    for number in 0..document_counts[Int(kind)] {
+      date = ["", "2027-01-01", "2027-01-09", "2027-03-01"][rng.below(4)]
+      for _ in 0..=rng.below(2) {
+        quantity = rng.below(if kind == :delivery { 7 } else { 4 })
+        var row = "{kind.name},{kind.name}{number},item{rng.below(6) / 5},{quantity}"
+        for other in Kind.all {
+          row.add(",")
+          one_in = if Int(other) < Int(kind) { 2 } else { 6 }
+          if other == kind or rng.below(one_in) != 0 { continue }
+          for _ in 0..=rng.below(3) {
+            line = if rng.below(6) == 0 { " line {1 + rng.below(2)}" } else { "" }
+            row.add("{other.name}{rng.below(document_counts[Int(other)])}{line};")
+          }
+        }
+
+        price = ["0", "3.99", "4", "4.5", ""][rng.below(if kind == :invoice { 4 } else { 5 })]
+        rows.push("{row},{date},{price}\n")
+      }
+    }
+  }
+
+  rng.shuffle(edit rows)
+  rows.join("")
 }
 
 pub fn matched(papers: Paperwork) -> Ledger {

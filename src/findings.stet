@@ -4,9 +4,15 @@ import ./ledger { Ledger }
 import ./linking
 import ./matching
 import ./paperwork { Paperwork }
+import ./payments { Payment }
 import ./remarks
 
-pub data Findings { ledger: Ledger, clusters: List<Cluster>, remarks_by_document: List<Set<Text>> }
+pub data Findings {
+  ledger: Ledger,
+  clusters: List<Cluster>,
+  remarks_by_document: List<Set<Text>>,
+  payments: List<Payment?>,
+}
 
 pub fn Findings.new(papers: Paperwork) -> Findings {
   // The ledger has the papers that were read, and exactly the units that the matcher placed.
@@ -34,8 +40,14 @@ pub fn Findings.new(papers: Paperwork) -> Findings {
 
   lots = matching.find_lots(papers)
   ledger = linking.to_ledger(papers, lots)
+  payments_by_line = payments.by_line(ledger, lots)
   remarks_by_document = remarks.by_document(papers, lots)
-  Findings { ledger, clusters: clusters.split(ledger, remarks_by_document), remarks_by_document }
+  Findings {
+    ledger,
+    clusters: clusters.split(ledger, remarks_by_document),
+    remarks_by_document,
+    payments: payments_by_line,
+  }
 }
 
 pub fn Findings.remarks(self, cluster: Cluster) -> List<Text> {

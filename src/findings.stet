@@ -41,7 +41,7 @@ pub fn Findings.new(papers: Paperwork) -> Findings {
   lots = matching.find_lots(papers)
   ledger = linking.to_ledger(papers, lots)
   payments_by_line = payments.by_line(ledger, lots)
-  remarks_by_document = remarks.by_document(papers, lots)
+  remarks_by_document = remarks.by_document(papers, lots, payments_by_line)
   Findings {
     ledger,
     clusters: clusters.split(ledger, remarks_by_document),

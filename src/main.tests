@@ -367,3 +367,43 @@ test "a price that can't be read is refused, with its place and its cell" with s
     }
   })
 }
+
+fn expect_priced(option: Str, rows: Str, expected: Str) {
+  with_tool(() => {
+    expect run_command(option, input: "{priced_columns}\n{rows}\n")
+      == CommandResult { stdout: expected }
+  })
+}
+
+test "an overcharge gets a remark, which counts toward its cluster's heading" with scenarios {
+  rows = """
+    order,PO-1,tape,3,2.00,,
+    delivery,DN-1,tape,3,,PO-1,
+    invoice,INV-1,tape,3,1.80,PO-1,DN-1
+    order,PO-2,gloves,10,4.00,,
+    order,PO-2,tips,5,9.00,,
+    delivery,DN-2,gloves,10,,PO-2,
+    delivery,DN-2,tips,5,,PO-2,
+    invoice,INV-2,gloves,10,4.01,PO-2,DN-2
+    invoice,INV-2,tips,5,,PO-2,DN-2
+    """
+  expect_priced("--text", rows, """
+    9 lines on 6 documents, in 2 clusters
+      0 billed, never arrived
+      0 not billed
+      0 not ordered
+      0 not delivered
+
+    Cluster 1: quantities agree, but read the remarks
+      gloves: 10 from PO-2 line 1 to DN-2 line 1 (stated)
+      tips: 5 from PO-2 line 2 to DN-2 line 2 (stated)
+      gloves: 10 from DN-2 line 1 to INV-2 line 1 (stated)
+      tips: 5 from DN-2 line 2 to INV-2 line 2 (stated)
+      INV-2 line 1 charges 4.01 each, but PO-2 line 1 says 4.00.
+
+    Cluster 2: all quantities agree
+      tape: 3 from PO-1 line 1 to DN-1 line 1 (stated)
+      tape: 3 from DN-1 line 1 to INV-1 line 1 (stated)
+
+    """)
+}

@@ -1,13 +1,19 @@
 // Points out what's odd about the papers or doubtful in their links, which often explains a stub.
 import unicode
 import ./chains { Lot }
+import ./money
 import ./paperwork { Kind, Line, Paperwork }
+import ./payments { Payment }
 import ./references { names, refers_to, relation, relation_by_orders }
 
 type Remark { line: Size, text: Text }
 
 // Returns the remarks on each document.
-pub fn by_document(papers: Paperwork, lots: [Lot]) -> List<Set<Text>> {
+pub fn by_document(
+  papers: Paperwork,
+  lots: [Lot],
+  payments_by_line: [Payment?],
+) -> List<Set<Text>> {
   all = broken_references(papers)
     + missing_items(papers)
     + contradictions(papers, lots)
@@ -15,6 +21,7 @@ pub fn by_document(papers: Paperwork, lots: [Lot]) -> List<Set<Text>> {
     + displaced_orders(papers, lots)
     + doubtful_shortfalls(papers, lots)
     + near_misses(papers)
+    + overcharges(papers, payments_by_line)
   var remarks = List.filled(papers.documents.size, Set<Text>())
   for remark in all { remarks[papers.document_of(remark.line)].add(remark.text) }
   remarks
@@ -184,6 +191,22 @@ fn near_misses(papers: Paperwork) -> List<Remark> {
     text =
       "{papers.line_name(at)} is for {line.item}, which counts as a different item from {first}."
     remarks.push(Remark { line: at, text })
+  }
+
+  remarks
+}
+
+fn overcharges(papers: Paperwork, payments_by_line: [Payment?]) -> List<Remark> {
+  var remarks = List<Remark>()
+  for at in 0..payments_by_line.size {
+    payment = payments_by_line[at] else continue
+    for draw in payment.draws {
+      agreed = draw.order_price else continue
+      if payment.excess(draw) == 0 { continue }
+      text = "{papers.line_name(at)} charges {money.written(payment.price)} each, "
+        + "but {papers.line_name(draw.order)} says {money.written(agreed)}."
+      remarks.push(Remark { line: at, text })
+    }
   }
 
   remarks

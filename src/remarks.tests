@@ -5,7 +5,7 @@ import ./samples { crowded_papers, papers_of }
 
 fn remarks_on(rows: Str) -> Text {
   papers = papers_of("order,A,pen,1\norder,B,ink,1\n{rows}")
-  by_document(papers, matching.find_lots(papers)).flat_map(texts => texts.keys()).join(" ")
+  Findings(papers).remarks_by_document.flat_map(texts => texts.keys()).join(" ")
 }
 
 test remarks_on {
@@ -106,7 +106,7 @@ test "a line whose units go where its references don't lead gets a remark" (seed
     papers = crowded_papers(edit rng)
     lines = papers.lines
     lots = matching.find_lots(papers)
-    remarks = by_document(papers, lots).flat_map(texts => texts.keys())
+    remarks = Findings(papers).remarks_by_document.flat_map(texts => texts.keys())
     for link in samples.matched(papers).links {
       for (line, other) in [(link.left, link.right), (link.right, link.left)] {
         opening = "{papers.line_name(line)} is linked to {papers.line_name(other)},"
@@ -129,4 +129,13 @@ test "a line whose units go where its references don't lead gets a remark" (seed
       }
     }
   }
+}
+
+test "each excess is remarked on once, after the invoice's other remarks" {
+  orders = "order,C,cap,2,,,,,4\norder,E,cap,1,,,,2027-01-01,0\norder,F,cap,1,,,,,1200"
+  rest = "delivery,D,cap,2\ndelivery,G,cap,2\ninvoice,I,cap,4,,,,,1200\ninvoice,I,Pen,1"
+  expect remarks_on("{orders}\n{rest}")
+    == "I line 2 is for Pen, which counts as a different item from pen. "
+      + "I line 1 charges 1,200.00 each, but C line 1 says 4.00. "
+      + "I line 1 charges 1,200.00 each, but E line 1 says 0.00."
 }

@@ -8,6 +8,7 @@ with each other go in separate clusters, with the most urgent first.
     stet build                                # writes tmp/main
     tmp/main examples/lab.csv -o lab.svg      # open it in a browser
     tmp/main examples/lab.csv --text          # the same findings, as text
+    tmp/main examples/lab.csv --pay           # what to pay and what to hold on each invoice
 
 Give it any number of CSV files, or none to read standard input. Without `-o` it prints. It exits
 with 0 whatever it finds, 1 for a mistake in the CSV, 2 for a wrong option or file, and 3 if the
@@ -59,7 +60,30 @@ headed "all quantities agree".
 can miss a choice that would match everything, and leave stubs on papers that agree. An invoice line
 that may be short for that reason gets a remark. Amber stubs can arise in the same way, and get none.
 
-## Whose units are whose
+## What to pay
+An invoice line bills its quantity times its price. Each billed unit is followed back along the links:
+
+- If it never arrived, or arrived but wasn't ordered, its price is held.
+- Otherwise you pay the lower of the invoice line's price and its order line's, and hold any excess.
+  One unit's low price never offsets another's high one.
+- If its order line has no price, you pay the invoice's, and the row says `price not checked`.
+
+`--pay` writes this statement. It needs a price on every invoice row, and can't go with `--text`.
+
+    1 invoice: billed 72.00, pay 40.00, hold 32.00
+
+    INV-1: billed 72.00, pay 40.00, hold 32.00
+      line 1, gloves: pay 40.00 for 10 on PO-1 line 1 (stated)
+      line 1, gloves: hold 5.00 for 10 priced above PO-1 line 1
+      line 1, gloves: hold 9.00 for 2 not ordered
+      line 1, gloves: hold 18.00 for 4 never arrived
+      INV-1 line 1 charges 4.50 each, but PO-1 line 1 says 4.00.
+
+A pay row says `inferred` if any of its units passes between two lines that a dashed link joins. A
+hold of 0.00 is left out. Each invoice ends with its remarks. The picture and the report have the
+remark on each excess too.
+
+### Whose units are whose
 Where a delivery line has several links on a side, or a surplus, the links alone don't say which
 order a billed unit came from. These rules do, each as far as the ones before it allow:
 

@@ -7,24 +7,26 @@ import ./paperwork { Paperwork }
 import ./picture
 import ./reading
 import ./report
+import ./statement
 
 // Links the lines of orders, delivery notes and invoices, and shows what's left unmatched.
 data Options {
   files: List<cli.File>,  // CSV files of document lines, or else standard input
   out: cli.File?,         // save to this file, and don't print
   text: Bool,             // write a text report in place of the SVG
-}
+  pay: Bool,              // write what to pay and what to hold in place of the SVG
+} where not (text and pay), "give either --pay or --text, not both"
 
 Options is cli.Cli { files as "FILE", out as "-o --out FILE" }
 
 // Each case holds the message for the user.
 type Failure = bad_input(Text) | bad_file(Text) | write_failed(Text)
 
-fn read_file(edit papers: Paperwork, file: cli.File?) {
+fn read_file(edit papers: Paperwork, file: cli.File?, needs_prices: Bool) {
   name = if file is some(named) { "{named.text()}" } else { "standard input" }
   bytes = io.reader_or_stdin(file?.path()).read_all() catch e { fail Failure.bad_file("{e}") }
   text = bytes.utf8() else fail Failure.bad_input("{name}: it isn't UTF-8 text")
-  unknown_columns = reading.read_into(edit papers, text) catch e {
+  unknown_columns = reading.read_into(edit papers, text, needs_prices) catch e {
     fail Failure.bad_input("{name}:{e.file_line}: {e.message}")
   }
 
@@ -55,14 +57,18 @@ fn check_files(options: Options) {
   }
 }
 
+fn render(found: Findings, options: Options) -> Text {
+  if options.pay { return statement.text(found) }
+  if options.text { report.text(found) } else { picture.svg(found) }
+}
+
 fn run(options: Options) {
   check_files(options) catch io.Error(e) { fail Failure.bad_file("{e}") }
   var papers = Paperwork()
-  if options.files.is_empty() { read_file(edit papers, none) }
-  for file in options.files { read_file(edit papers, file) }
+  if options.files.is_empty() { read_file(edit papers, none, needs_prices: options.pay) }
+  for file in options.files { read_file(edit papers, file, needs_prices: options.pay) }
 
-  found = Findings(papers)
-  output = if options.text { report.text(found) } else { picture.svg(found) }
+  output = render(Findings(papers), options)
   io.save_or_print(options.out?.path(), add => add(output)) catch e {
     fail Failure.write_failed("the output wasn't written: {e}")
   }

@@ -16,9 +16,10 @@ const optional_columns: List<Text> = [
 
 const words_for_no_reference: List<Text> = ["n/a", "#n/a", "na", "none", "-", "–", "—"]
 
-// Adds the lines in `text`, and returns the names of the columns that it didn't know.
-pub fn read_into(edit papers: Paperwork, text: Str) -> List<Text> {
-  read_rows(edit papers, text) catch csv.ParseError(error) {
+// Adds the lines in `text`, and returns the names of the columns that it didn't know. With
+// `needs_prices`, an invoice row that has no price is a mistake.
+pub fn read_into(edit papers: Paperwork, text: Str, needs_prices: Bool = false) -> List<Text> {
+  read_rows(edit papers, text, needs_prices) catch csv.ParseError(error) {
     fail Mistake { file_line: error.line, message: "{error.kind.message()}" }
   }
 }
@@ -41,12 +42,15 @@ fn read_heading(text: Str) -> csv.Reader {
   reader
 }
 
-fn read_rows(edit papers: Paperwork, text: Str) -> List<Text> {
+fn read_rows(edit papers: Paperwork, text: Str, needs_prices: Bool) -> List<Text> {
   var reader = read_heading(text)
   earlier = Set.of(papers.lines.map(line => (line.document, line.item, line.quantity)))
   while reader.next() {
     if is_blank_row(reader) { continue }
     row = read_row(reader)
+    if needs_prices and row.kind == :invoice and row.price is none {
+      fail mistake(reader, "--pay needs a unit_price on every invoice row")
+    }
 
     // Exports often overlap, and without a number a repeat would pass for one more line.
     if row.line_number is none

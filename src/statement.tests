@@ -1,0 +1,91 @@
+// Writes the statement a second way, from the links and one unit at a time.
+import random
+import ./ledger { Ledger }
+import ./report
+import ./samples { papers_of, priced_rows }
+import ./tracing_model { Unit, billed_units }
+
+fn shown(cents: Int) -> Text { "{(cents / 100).with_commas()}.{(cents % 100).zero_pad(2)}" }
+
+type Model { billed: Int = 0, pay: Int = 0, rows: Text = "", overcharges: List<Text> = [] }
+
+fn Model.heading(self, name: Str) -> Text {
+  "{name}: billed {shown(@billed)}, pay {shown(@pay)}, hold {shown(@billed - @pay)}\n"
+}
+
+fn has_dash(ledger: Ledger, unit: Unit) -> Bool {
+  ledger.links.any(link => {
+    is_first = link.left == unit.order and link.right == unit.delivery
+    is_second = link.left == unit.delivery and link.right == unit.invoice
+    not link.is_stated and (is_first or is_second)
+  })
+}
+
+fn Model.hold(edit self, start: Str, units: Int, price: Int, reason: Str) {
+  if units * price > 0 {
+    @rows.add("{start} hold {shown(units * price)} for {units} {reason}\n")
+  }
+}
+
+fn Model.add_line(edit self, ledger: Ledger, at: Size, units: [Unit]) {
+  papers = ledger.papers
+  line = papers.lines[at]
+  price = line.price else panic("the samples price every invoice line")
+  start = "  line {line.number}, {line.item}:"
+  @billed += line.quantity * price
+  for position, order in papers.lines {
+    drawn = units.filter(unit => unit.order == position)
+    if drawn.is_empty() { continue }
+    name = papers.line_name(position)
+    var basis: Text = if drawn.any(unit => has_dash(ledger, unit)) { "inferred" } else { "stated" }
+    if order.price is none { basis.add(", price not checked") }
+
+    var paid = price
+    if order.price is some(agreed) and agreed < price {
+      paid = agreed
+      @overcharges.push(
+        "  {papers.line_name(at)} charges {shown(price)} each, but {name} says {shown(agreed)}."
+      )
+    }
+
+    @pay += drawn.size * paid
+    @rows.add("{start} pay {shown(drawn.size * paid)} for {drawn.size} on {name} ({basis})\n")
+    @hold(start, drawn.size, price - paid, "priced above {name}")
+  }
+
+  @hold(start, units.count(unit => unit.order is none), price, "not ordered")
+  @hold(start, line.quantity - units.size, price, "never arrived")
+}
+
+test "the statement is the slow model's, and ends each invoice with the report's remarks" (
+  seed: u64,
+) {
+  var rng = random.new(seed)
+  for _ in 0..5 {
+    papers = papers_of(priced_rows(edit rng))
+    found = Findings(papers)
+    units = billed_units(found.ledger)
+    reported = report.text(found)
+    var whole = Model {}
+    for document in papers.documents {
+      if document.kind != :invoice { continue }
+      var invoice = Model {}
+      for at in document.lines {
+        invoice.add_line(found.ledger, at, units.filter(unit => unit.invoice == at))
+      }
+
+      remarks: List<Text> = reported.lines()
+        .filter(entry => entry.starts_with("  {document.number} "))
+        .map(entry => "{entry}")
+      expect remarks
+        == remarks.filter(remark => not remark.contains(" charges ")) + invoice.overcharges
+
+      whole.billed += invoice.billed
+      whole.pay += invoice.pay
+      whole.rows.add("\n{invoice.heading(document.number)}{invoice.rows}")
+      for remark in remarks { whole.rows.add("{remark}\n") }
+    }
+
+    expect text(found) == whole.heading("3 invoices") + whole.rows
+  }
+}

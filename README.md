@@ -81,7 +81,8 @@ An invoice line bills its quantity times its price. Each billed unit is followed
 
 A pay row says `inferred` if any of its units passes between two lines that a dashed link joins. A
 hold of 0.00 is left out. Each invoice ends with its remarks. The picture and the report have the
-remark on each excess too.
+remark on each excess too. In the picture, an invoice whose lines all have prices ends with its
+`pay 40.00, hold 32.00`, in red if anything is held.
 
 ### Whose units are whose
 Where a delivery line has several links on a side, or a surplus, the links alone don't say which

@@ -4,7 +4,7 @@ import ./ledger { Ledger }
 import ./linking
 import ./matching
 import ./paperwork { Paperwork }
-import ./payments { Payment }
+import ./payments { Payment, Totals }
 import ./remarks
 
 pub data Findings {
@@ -54,6 +54,11 @@ pub fn Findings.remarks(self, cluster: Cluster) -> List<Text> {
   claim result.is_empty() == not has_remark(cluster, @remarks_by_document)
 
   cluster.documents.flat_map(document => @remarks_by_document[document].keys())
+}
+
+// It's none unless the document is an invoice whose lines all have prices.
+pub fn Findings.totals(self, document: Size) -> Totals? {
+  payments.totals(@payments, @ledger.papers.documents[document].lines)
 }
 
 pub fn Findings.summary(self) -> Text {

@@ -1,6 +1,7 @@
 // Works out the picture's widths, which every cluster shares so that the columns line up.
 import unicode
-import ./ledger { Ledger, Side }
+import ./findings { Findings }
+import ./ledger { Side }
 import ./paperwork { Kind }
 
 pub const margin = 20
@@ -31,16 +32,18 @@ pub type Frame {
   lanes: Map<(Kind, Side), Int>,
 }
 
-// Cards are wide enough for every item, quantity and document number in full.
-pub fn Frame.new(ledger: Ledger) -> Frame {
+// Cards are wide enough for every item, quantity, document number and payment in full.
+pub fn Frame.new(findings: Findings) -> Frame {
+  ledger = findings.ledger
   papers = ledger.papers
   var frame = Frame { card_width: min_card_width, number_width: 0, lanes: Map() }
   for line in papers.lines {
     frame.number_width = max(frame.number_width, small_width("{line.number} "))
   }
 
-  for document in papers.documents {
+  for at, document in papers.documents {
     frame.fit_in_card(strong_width("{document.number} ") + small_width("2027-01-31"))
+    if findings.totals(at) is some(totals) { frame.fit_in_card(strong_width(totals.label())) }
   }
 
   for at, line in papers.lines {

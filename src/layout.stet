@@ -5,6 +5,7 @@ import ./ordering { Arrangement }
 import ./paperwork { Kind, Line }
 
 pub const heading_height = 28
+pub const footer_height = 28
 pub const text_pitch = 15
 
 // Every link and stub has a port of its own on a row's edge, so that no label covers another.
@@ -79,6 +80,11 @@ fn stacked(ledger: Ledger, cluster: Cluster, arrangement: Arrangement) -> Layout
         row = layout.place_row(ledger, line, y, links_at)
         rows.push(row)
         y += row.height
+      }
+
+      // An invoice whose lines all have prices ends with what to pay.
+      if card.lines.all(line => ledger.papers.lines[line].billed_price() is not none) {
+        y += footer_height
       }
 
       layout.cards.push(PlacedCard { document: card.document, top, height: y - top, rows })

@@ -1,5 +1,5 @@
 import random
-import ./samples { clusters_of, matched, messy_papers, papers_of }
+import ./samples { clusters_of, matched, messy_papers, papers_of, priced_rows }
 
 test nearest_rising {
   [[1], [5, 7]]       => [1, 6]
@@ -28,7 +28,9 @@ fn ports(layout: Layout, line: Size, side: Side) -> List<(Int, Int)> {
 
 test "nothing overlaps, and what touches a row adds up to its quantity" (seed: u64) {
   var rng = random.new(seed)
-  result = matched(messy_papers(edit rng))
+  is_priced = each(false, true)
+  result =
+    matched(if is_priced { papers_of(priced_rows(edit rng)) } else { messy_papers(edit rng) })
   for cluster in clusters_of(result) {
     layout = lay_out(result, cluster)
     var bottoms = [0; 3]
@@ -49,6 +51,7 @@ test "nothing overlaps, and what touches a row adds up to its quantity" (seed: u
         }
       }
 
+      if is_priced and kind == :invoice { y += footer_height }
       expect y == card.top + card.height and y <= layout.height
       bottoms[Int(kind)] = y
     }

@@ -37,6 +37,10 @@ pub data Line {
 
 pub fn Line.kind(self) -> Kind { @document.kind }
 
+pub fn Line.billed_price(self) -> Price? {
+  if @kind() == :invoice { @price } else { none }
+}
+
 // `lines` holds positions in the Paperwork's `lines`.
 pub data Document { kind: Kind, number: Text, date: time.Date?, lines: List<Size> }
 

@@ -27,7 +27,7 @@ pub fn Payment.excess(self, draw: Draw) -> Amount { cost(draw.units, @price - @r
 // Returns a payment for each invoice line that has a price, and none for every other line.
 pub fn by_line(ledger: Ledger, lots: [Lot]) -> List<Payment?> {
   lines = ledger.papers.lines
-  if lines.all(line => billed_price(line) is none) { return List.filled(lines.size, none) }
+  if lines.all(line => line.billed_price() is none) { return List.filled(lines.size, none) }
 
   lots_by_invoice = tracing.trace(ledger.papers, lots).group_by(lot => lot.chain.invoice)
   dashed =
@@ -38,13 +38,9 @@ pub fn by_line(ledger: Ledger, lots: [Lot]) -> List<Payment?> {
   )
 }
 
-fn billed_price(line: Line) -> Price? {
-  if line.kind() == :invoice { line.price } else { none }
-}
-
 // `lots` are those that the line bills. `dashed` has the two ends of each dashed link.
 fn settle(line: Line, lots: [Lot], lines: [Line], dashed: Set<(Size, Size)>) -> Payment? {
-  price = try billed_price(line)
+  price = try line.billed_price()
   var draws = Map<Size, Draw>(), not_ordered = 0
   for lot in lots {
     order = lot.chain.order else {

@@ -17,7 +17,7 @@ const panel_heading_height = 66
 const remark_pitch = 18
 
 pub fn svg(findings: Findings) -> Text {
-  frame = Frame(findings.ledger)
+  frame = Frame(findings)
   var panels = List<Html>(), height = header_height
   for at in 0..findings.clusters.size {
     (drawn, panel_height) = panel(findings, frame, at)
@@ -85,7 +85,7 @@ fn panel(findings: Findings, frame: Frame, at: Size) -> (Html, Int) {
 
   parts.append(placed.links.map(each => link(ledger.papers, frame, each)))
   parts.append(placed.stubs.map(each => stub(ledger.papers, frame, each)))
-  parts.append(placed.cards.map(each => card(ledger, frame, each)))
+  parts.append(placed.cards.map(each => card(findings, frame, each)))
 
   var y = placed.height
   text_width = F64(frame.edge(:invoice, :right) - left)
@@ -108,7 +108,8 @@ fn panel(findings: Findings, frame: Frame, at: Size) -> (Html, Int) {
   (drawn, height)
 }
 
-fn card(ledger: Ledger, frame: Frame, placed: PlacedCard) -> Html {
+fn card(findings: Findings, frame: Frame, placed: PlacedCard) -> Html {
+  ledger = findings.ledger
   document = ledger.papers.documents[placed.document]
   x = frame.edge(document.kind, :left)
   width = frame.card_width
@@ -119,10 +120,18 @@ fn card(ledger: Ledger, frame: Frame, placed: PlacedCard) -> Html {
     {rows}<rect class="band" x="{x}" y="{placed.top}" width="{width}" height="{layout.heading_height}"/>
     <text class="strong light" x="{x + card_padding}" y="{placed.top + 19}">{document.number}</text>
     <text class="light end" x="{x + width - card_padding}" y="{placed.top + 18}">{date}</text>
-    <rect class="outline" x="{x}" y="{placed.top}" width="{width}" height="{placed.height}"/>
+    {footer(findings, frame, placed)}<rect class="outline" x="{x}" y="{placed.top}" width="{width}" height="{placed.height}"/>
     </g>
 
     """
+}
+
+fn footer(findings: Findings, frame: Frame, placed: PlacedCard) -> Html {
+  totals = findings.totals(placed.document) else return ""
+  outcome = if totals.hold > 0 { "held" } else { "cleared" }
+  x = frame.edge(:invoice, :right) - card_padding
+  y = placed.top + placed.height - layout.footer_height + 19
+  "<text class='strong end {outcome}' x='{x}' y='{y}'>{totals.label()}</text>\n"
 }
 
 table mark(verdict: Verdict) -> Str {

@@ -22,7 +22,29 @@ test "text from the papers can't become markup" {
 test "a long item is shown in full" {
   item = "item".repeat(30)
   expect drawn("order,A,{item},1").contains(">{item}</text>")
-  expect Frame(samples.matched(papers_of("order,A,{item},1"))).card_width > 120 * 8
+  expect Frame(Findings(papers_of("order,A,{item},1"))).card_width > 120 * 8
 }
 
 expect drawn("").contains("0 lines on 0 documents, in 0 clusters. No units are unmatched.")
+
+test "an invoice whose lines all have prices shows its payment, in red if anything is held" {
+  image = drawn("""
+    order,A,pen,30,,,,,4
+    delivery,D,pen,30,A
+    invoice,I,pen,10,A,,,,4.5
+    invoice,J,pen,10,A,,,,3
+    invoice,J,mug,1,,,,,0
+    invoice,K,pen,5,A,,,,4
+    invoice,K,pen,5,A
+    """)
+  expect image.count(">pay ") == 2 and image.contains(".card .held \{ fill: #c0261b }")
+  for (label, is_red) in [(">pay 40.00, hold 5.00<", true), (">pay 30.00, hold 0.00<", false)] {
+    expect image.lines().first_where(line => line.contains(label))?.contains(" held") == is_red
+  }
+}
+
+test "a card is wide enough for the largest payment" {
+  found = Findings(papers_of("invoice,I,pen,999999999999,,,,,999999999.99"))
+  label = "pay 0.00, hold 999,999,999,989,000,000,000.01"
+  expect svg(found).contains(">{label}<") and Frame(found).card_width > label.size * 8
+}

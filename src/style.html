@@ -12,6 +12,7 @@ text { font: 11px "Helvetica Neue", Arial, "Liberation Sans", sans-serif; fill: 
 .card text { font-family: Menlo, Consolas, "DejaVu Sans Mono", monospace }
 .card .strong { font-size: 13px; font-weight: bold }
 .card .light { fill: #fff }
+.card .held { fill: #c0261b }
 .card .band { fill: #35495c }
 .card .outline { fill: none; stroke: #35495c }
 .row rect { stroke: #fff }

@@ -11,7 +11,7 @@ import xml.etree.ElementTree as xml
 
 SVG = "{http://www.w3.org/2000/svg}"
 
-Row = collections.namedtuple("Row", "kind document line item quantity order_ref delivery_ref")
+Row = collections.namedtuple("Row", "kind document line item quantity order_ref delivery_ref unit_price", defaults=[""])
 Wire = collections.namedtuple("Wire", "left right units is_dashed")
 Stub = collections.namedtuple("Stub", "row units label")
 Verdict = collections.namedtuple("Verdict", "urgency style color mark heading")
@@ -55,6 +55,21 @@ def generate(order_lines, item_count, max_quantity, spread):
             add("delivery", f"DN-{box}", item, part, order, "")
             add("invoice", f"INV-{box // 2}", item, part, order, f"DN-{box}")
     return rows
+
+
+def with_prices(rows, max_cents):
+    """Prices every invoice row, and most of the others."""
+    rng = random.Random(2)
+
+    def price(row):
+        whole, hundredths = divmod(rng.randint(0, max_cents), 100)
+        return f"{whole}.{hundredths:02}" if row.kind == "invoice" or rng.random() < 0.9 else ""
+
+    return [row._replace(unit_price=price(row)) for row in rows]
+
+
+def cents(amount):
+    return int(re.sub(r"[,.]", "", amount))
 
 
 def classes(element):
@@ -102,6 +117,7 @@ class Panel:
         self.heading, body = element.findall(SVG + "g")
         self.documents, self.rows, self.wires, self.stubs = [], [], [], []
         self.has_remark = any("remark" in classes(text) for text in body.findall(SVG + "text"))
+        self.payments = {}  # each invoice's label, and whether it's red
         self.signs = {}  # each row's style and mark
         self.edges = collections.defaultdict(list)
         self.attached = collections.Counter()
@@ -116,6 +132,8 @@ class Panel:
 
     def read_card(self, card, supplied):
         self.documents.append(texts(card)[0])
+        for footer in card.findall(SVG + "text")[2:]:
+            self.payments[texts(card)[0]] = (footer.text, "held" in classes(footer))
         for group in groups(card, "row"):
             number, item, amount = texts(group)[:3]
             quantity, mark = split_count(amount)
@@ -226,11 +244,48 @@ def audit_header(page, panels, rows):
     assert list(zip(captions, dashes)) == [("stated by a reference", False), ("inferred, so check it", True)]
 
 
+def audit_statement(rows, panels):
+    """Each invoice adds up and is as the picture shows it, and only units on wires are paid for."""
+    supplied = {(row.document, row.line): row for row in rows}
+    wired, paid, payments = collections.Counter(), collections.Counter(), {}
+    for wire in (wire for panel in panels for wire in panel.wires):
+        wired[wire.left] += wire.units
+        wired[wire.right] += wire.units
+    billed = collections.Counter()
+    for row in (row for row in rows if row.kind == "invoice"):
+        billed[row.document] += row.quantity * cents(row.unit_price)
+
+    summary, *sections = run(rows, "--pay").decode().split("\n\n")
+    totals = []
+    for section in sections:
+        name, *amounts = re.match(r"(.+): billed (\S+), pay (\S+), hold (\S+)", section).groups()
+        pay, hold = (sum(map(cents, re.findall(rf": {verb} (\S+) for", section))) for verb in ("pay", "hold"))
+        assert list(map(cents, amounts)) == [billed[name], pay, hold] and pay + hold == billed[name], name
+        totals.append((billed[name], pay, hold))
+        payments[name] = (f"pay {amounts[1]}, hold {amounts[2]}", hold > 0)
+
+        pay_rows = re.findall(r"line (\d+), .*: pay (\S+) for (\S+) on (\S+) line (\d+)", section)
+        for line, amount, count, order_name, order_line in pay_rows:
+            ends = [supplied[name, int(line)], supplied[order_name, int(order_line)]]
+            units, _ = split_count(count)
+            assert cents(amount) == units * min(cents(end.unit_price) for end in ends if end.unit_price), ends
+            paid.update({end: units for end in ends})
+
+    assert all(units <= wired[row] for row, units in paid.items()), "a unit with no wire is paid for"
+    assert list(map(cents, re.findall(r"[\d,]+\.\d\d", summary))) == list(map(sum, zip(*totals))), summary
+    assert list(payments) == list(billed), "the invoices aren't as they were given"
+    assert payments == {name: shown for panel in panels for name, shown in panel.payments.items()}
+
+
+def run(rows, *options):
+    text = "".join(",".join(map(str, row)) + "\n" for row in [Row._fields] + rows)
+    command = [os.environ["PROGRAM"], *options]
+    return subprocess.run(command, input=text.encode(), stdout=subprocess.PIPE, check=True).stdout
+
+
 def audit(rows):
     """Checks the picture of these rows, and returns its panels."""
-    text = "".join(",".join(map(str, row)) + "\n" for row in [Row._fields] + rows)
-    output = subprocess.run([os.environ["PROGRAM"]], input=text.encode(), stdout=subprocess.PIPE, check=True)
-    page = xml.fromstring(output.stdout)
+    page = xml.fromstring(run(rows))
     supplied, dashed = {(row.document, row.line): row for row in rows}, dashed_class(page)
     panels = [Panel(g, supplied, dashed) for g in page.findall(SVG + "g") if g.get("transform")]
 
@@ -247,6 +302,12 @@ def audit(rows):
 
 audit(generate(order_lines=4000, item_count=300, max_quantity=60, spread=3))
 audit(generate(order_lines=600, item_count=1, max_quantity=999_999_999_999, spread=3))
+
+for priced in (
+    with_prices(generate(order_lines=4000, item_count=300, max_quantity=60, spread=3), max_cents=2),
+    with_prices(generate(order_lines=600, item_count=1, max_quantity=999_999_999_999, spread=3), 99_999_999_999),
+):
+    audit_statement(priced, audit(priced))
 
 small_clusters = audit(generate(order_lines=800, item_count=100_000, max_quantity=2000, spread=1))
 assert {panel.verdict() for panel in small_clusters} == {AGREES, UNMATCHED, NEVER_ARRIVED}

@@ -1,6 +1,6 @@
 #!/usr/bin/env python3
 """Checks that $PROGRAM matches years of dated papers for one item in seconds, and that it finds just
-the units that were lost."""
+the units that were lost. Also checks that it pays for one delivery of many orders in seconds."""
 import datetime
 import os
 import random
@@ -47,7 +47,21 @@ def check(**shape):
     assert total == f"  {lost:,} billed, never arrived", (shape, total, lost)
 
 
+def check_one_delivery(count):
+    """Each invoice but the last names two orders, and only one choice suits them all."""
+    rows = [f"order,PO-{number},gloves,10,{number},,\n" for number in range(count)]
+    rows.append(f"delivery,DN,gloves,{10 * count},,,\n")
+    for number in reversed(range(count)):
+        rows.append(f"invoice,INV-{number},gloves,10,{number},PO-{number};PO-{max(number - 1, 0)},DN\n")
+    text = "kind,document,item,quantity,unit_price,order_ref,delivery_ref\n" + "".join(rows)
+    command = [os.environ["PROGRAM"], "--pay"]
+    statement = subprocess.run(command, input=text, text=True, stdout=subprocess.PIPE, check=True, timeout=TIME_LIMIT)
+    billed, total = f"{10 * sum(range(count)):,}.00", statement.stdout.splitlines()[0]
+    assert total == f"{count:,} invoices: billed {billed}, pay {billed}, hold 0.00", total
+
+
 check(orders_a_day=1, referenced=0)
 check(orders_a_day=1, referenced=0.5)
 check(orders_a_day=10, referenced=0.2)
 check(orders_a_day=3, referenced=0.9)
+check_one_delivery(count=3000)

@@ -1,7 +1,7 @@
 // Shares out supplies among demands for the best total score. This is the transportation problem,
 // solved by successive shortest paths. The graph library's min_cost_flow won't do, since its one
 // 32-bit cost can't put several goals in strict order.
-part allocation_turns, proofs/allocation_units, proofs/allocation_prices
+part allocation_turns, proofs/allocation_units, proofs/allocation_prices, proofs/allocation_totals
 
 // The score of each unit that's paired, with the most important goal first. No gain in a later
 // goal makes up for a loss in an earlier one. A unit that isn't paired scores zero.

@@ -9,9 +9,25 @@ pub fn allocate_in_turn<n>(
   supplies: [Int],
   score: fn(Size, Size) -> Score<n>?,
 ) -> List<Share> {
+  proved require every wanted in demands { wanted >= 0 }
+  proved require every offered in supplies { offered >= 0 }
+  proved require are_balanced(demands, supplies, score)
+  claim every share in result {
+    share.units > 0 and share.demand < demands.size and share.supply < supplies.size
+  }
+
+  claim every demand, wanted in demands { given_to(result, demand) == wanted }
+  claim every supply, offered in supplies { taken_from(result, supply) == offered }
+
   var market = clear_market(demands, supplies, score)
+  proof nothing_is_left_over(market, demands, supplies, score)
   choices = market.choices(score)
-  for demand, wanted in demands { market.take_turn(demand, wanted, choices) }
+  for demand, wanted in demands {
+    invariant market.meets(demands, supplies)
+
+    market.take_turn(demand, wanted, choices)
+  }
+
   list_shares(market.held)
 }
 
@@ -37,13 +53,18 @@ fn Market.holding<n>(self, demand: Size, supply: Size) -> Int { @held[supply].ge
 
 // Trades with later demands for as much as can be had of each supply in turn.
 fn Market.take_turn<n>(edit self, demand: Size, wanted: Int, choices: Choices) {
+  proved require @has_only_holders()
+  claim @keeps_totals(old self)
+
   var unsettled = wanted, dead_ends = Set<Size>()
   for supply in choices.by_group[choices.group_of[demand]] {
+    invariant @keeps_totals(old self)
+
     while @holding(demand, supply) < unsettled {
+      invariant @keeps_totals(old self)
+
       trades = @find_trades(demand, supply, choices, edit dead_ends) else break
-      var units = @holding(demand, trades[0].gives)
-      for trade in trades { units = min(units, @holding(trade.partner, trade.gets)) }
-      for trade in trades { @make_trade(demand, trade, units) }
+      @make_trades(demand, trades)
     }
 
     unsettled -= @holding(demand, supply)
@@ -97,14 +118,29 @@ fn trades_from(start: Size, trade_giving: Map<Size, Trade>) -> List<Trade> {
   trades
 }
 
-fn Market.make_trade<n>(edit self, demand: Size, trade: Trade, units: Int) {
-  @pass_on(trade.gives, demand, trade.partner, units)
-  @pass_on(trade.gets, trade.partner, demand, units)
+// Trades as many units as the demand and each of its partners can spare.
+fn Market.make_trades<n>(edit self, demand: Size, trades: [Trade]) {
+  proved require @has_only_holders()
+  claim @keeps_totals(old self)
+
+  var units = @holding(demand, trades[0].gives)
+  for trade in trades { units = min(units, @holding(trade.partner, trade.gets)) }
+  for trade in trades {
+    invariant @keeps_totals(old self)
+
+    @swap(demand, trade, units)
+  }
 }
 
-fn Market.pass_on<n>(edit self, supply: Size, from: Size, to: Size, units: Int) {
-  require supply < @held.size, 0 < units <= @holding(from, supply)
+fn Market.swap<n>(edit self, demand: Size, trade: Trade, units: Int) {
+  require demand < trade.partner < @surplus.size, trade.gives != trade.gets
+  require trade.gives < @held.size, trade.gets < @held.size
+  require 0 < units <= min(@holding(demand, trade.gives), @holding(trade.partner, trade.gets))
+  proved require @has_only_holders()
+  claim @keeps_totals(old self)
 
-  @hand_over(from, supply, -units)
-  @hand_over(to, supply, units)
+  @hand_over(demand, trade.gives, -units)
+  @hand_over(trade.partner, trade.gives, units)
+  @hand_over(trade.partner, trade.gets, -units)
+  @hand_over(demand, trade.gets, units)
 }

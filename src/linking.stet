@@ -33,11 +33,11 @@ spec fn Pick.count(self, route: Route?, units: Int) -> Int {
   if is_picked { units } else { 0 }
 }
 
-spec fn carried(links: [Link], pick: Pick) -> Int {
+pub spec fn carried(links: [Link], pick: Pick) -> Int {
   links.sum(link => pick.count(route_of(link), link.units))
 }
 
-spec fn placed(lots: [Lot], pick: Pick, lines: [Line]) -> Int {
+pub spec fn placed(lots: [Lot], pick: Pick, lines: [Line]) -> Int {
   lots.sum(lot => placed_by(lot, pick, lines))
 }
 

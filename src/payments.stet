@@ -26,6 +26,8 @@ pub fn Payment.excess(self, draw: Draw) -> Amount { cost(draw.units, @price - @r
 
 // Returns a payment for each invoice line that has a price, and none for every other line.
 pub fn by_line(ledger: Ledger, lots: [Lot]) -> List<Payment?> {
+  proved require chains.fit(lots, ledger.papers.lines)
+
   lines = ledger.papers.lines
   if lines.all(line => line.billed_price() is none) { return List.filled(lines.size, none) }
 

@@ -1,24 +1,86 @@
 // Decides whose units are whose, where a delivery line has several links on a side or a surplus.
 // The matcher's own lots won't do for paying, since they also go by guesses such as equal
 // quantities.
+part proofs/tracing
+
 import time
-import ./allocation { Score }
+import ./allocation { Score, Share }
 import ./chains { Chain, Lot }
-import ./ledger { Side }
+import ./ledger { Link, Side, linked_on_left, linked_on_right }
+import ./linking { Pick, carried, placed }
 import ./paperwork { Line, Paperwork }
 import ./references { relation }
 
+// One side's link to a partner, or its stub if that's none. With no delivery line, it's those of
+// all.
+pub data Leg { side: Side, partner: Size?, delivery: Size? = none }
+
+pub spec fn Leg.has(self, chain: Chain) -> Bool {
+  chain.partner(@side) == @partner and (@delivery is none or @delivery == chain.delivery)
+}
+
+pub spec fn units_on(lots: [Lot], leg: Leg) -> Int {
+  lots.sum(lot => if leg.has(lot.chain) { lot.units } else { 0 })
+}
+
+// As many units pass between two lines as their links carry, and as many have no order as hang in
+// their delivery line's stub.
+pub spec fn follow_links(lots: [Lot], links: [Link], lines: [Line]) -> Bool {
+  every at, line in lines {
+    match line.document.kind {
+      :order => units_on(lots, Leg { side: :left, partner: at }) == linked_on_right(links, at)
+      :invoice => units_on(lots, Leg { side: :right, partner: at }) == linked_on_left(links, at)
+      :delivery => follow_delivery(lots, links, at, line.quantity)
+    }
+  }
+}
+
+spec fn follow_delivery(lots: [Lot], links: [Link], delivery: Size, quantity: Int) -> Bool {
+  surplus = units_on(lots, Leg { side: :left, partner: none, delivery })
+  surplus + linked_on_left(links, delivery) == quantity and every partner: Size {
+    units_on(lots, Leg { side: :left, partner, delivery })
+        == carried(links, Pick { left: partner, right: delivery })
+      and units_on(lots, Leg { side: :right, partner, delivery })
+        == carried(links, Pick { left: delivery, right: partner })
+  }
+}
+
 // Returns lots that make the same links, paired across each delivery line by README.md's rule.
 pub fn trace(papers: Paperwork, lots: [Lot]) -> List<Lot> {
+  proved require every lot in lots { lot.units > 0 and lot.chain.is_sound(papers.lines) }
+  claim every lot in result { lot.units > 0 and lot.chain.is_sound(papers.lines) }
+  claim every leg: Leg { units_on(result, leg) == units_on(lots, leg) }
+
+  by_delivery = lots.group_by(lot => lot.chain.delivery)
+  groups = by_delivery.entry_list()
   var traced = List<Lot>()
-  for delivery, own in lots.group_by(lot => lot.chain.delivery) {
-    traced.append(pair_up(papers, delivery, own))
+  for at, group in groups {
+    invariant every leg: Leg {
+      units_on(traced, leg) == groups[..at].sum(done => units_on(done.value, leg))
+    }
+
+    traced.append(pair_up(papers, group.key, group.value))
+  }
+
+  prove every leg: Leg {
+    groups.sum(group => units_on(group.value, leg)) == units_on(lots, leg)
+  } by {
+    sum_by_groups(lots, lot => lot.chain.delivery, by_delivery, lot => if leg.has(lot.chain) {
+      lot.units
+    } else {
+      0
+    })
   }
 
   traced
 }
 
 fn pair_up(papers: Paperwork, delivery: Size, lots: [Lot]) -> List<Lot> {
+  proved require every lot in lots { lot.chain.delivery == delivery }
+  proved require every lot in lots { lot.units > 0 and lot.chain.is_sound(papers.lines) }
+  claim every lot in result { lot.units > 0 and lot.chain.is_sound(papers.lines) }
+  claim every leg: Leg { units_on(result, leg) == units_on(lots, leg) }
+
   orders = partners(papers, lots, :left)
   invoices = partners(papers, lots, :right)
   shares = allocation.allocate_in_turn(
@@ -27,6 +89,8 @@ fn pair_up(papers: Paperwork, delivery: Size, lots: [Lot]) -> List<Lot> {
     (invoice, order) => score(papers.lines, orders[order].line, invoices[invoice].line),
   )
 
+  proof shares_keep_partners(shares, orders, share => share.supply)
+  proof shares_keep_partners(shares, invoices, share => share.demand)
   shares.map(share => Lot {
     chain: Chain {
       order: orders[share.supply].line,
@@ -42,6 +106,16 @@ type Partner { line: Size?, units: Int }
 
 // Returns the partners on one side, oldest first. The stub comes last.
 fn partners(papers: Paperwork, lots: [Lot], side: Side) -> List<Partner> {
+  proved require every lot in lots { lot.units > 0 }
+  claim every partner in result {
+    partner.units > 0 and any lot in lots { lot.chain.partner(side) == partner.line }
+  }
+
+  claim result.sum(partner => partner.units) == lots.sum(lot => lot.units)
+  claim every partner: Size? {
+    units_of(result, partner) == units_on(lots, Leg { side, partner })
+  }
+
   var totals = Map<Size?, Int>()
   for lot in lots {
     totals.get_or_insert(lot.chain.partner(side), 0) += lot.units

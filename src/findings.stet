@@ -1,11 +1,12 @@
 // All that's worked out from the papers, ready to be drawn or printed.
 import ./clusters { Cluster, has_remark, has_stub }
-import ./ledger { Ledger }
+import ./ledger { Ledger, linked_on_right }
 import ./linking
 import ./matching
 import ./paperwork { Paperwork }
 import ./payments { Payment, Totals }
 import ./remarks
+import ./tracing
 
 pub data Findings {
   ledger: Ledger,
@@ -38,8 +39,31 @@ pub fn Findings.new(papers: Paperwork) -> Findings {
       == (not has_stub(cluster, result.ledger) and has_remark(cluster, result.remarks_by_document))
   }
 
+  // What's paid for is just the units that can be followed along the links from an order.
+  claim if tracing.trace(papers, matching.find_lots(papers)) returns traced {
+    tracing.follow_links(traced, result.ledger.links, papers.lines)
+      and payments.follow_lots(result.payments, traced, papers.lines)
+  }
+
+  // All invoices together never pay for more of an order line than was ordered and delivered.
+  claim every at, line in papers.lines {
+    if line.document.kind == :order {
+      payments.units_paid(result.payments, at)
+        <= linked_on_right(result.ledger.links, at)
+        <= line.quantity
+    }
+  }
+
+  // Every unit of a red stub is held.
+  claim every at, entry in result.payments {
+    if entry is some(payment) {
+      payment.never_arrived == result.ledger.lacking(at, :never_arrived)
+    }
+  }
+
   lots = matching.find_lots(papers)
   ledger = linking.to_ledger(papers, lots)
+  proof tracing.lots_follow_their_links(lots, ledger.links, papers.lines)
   payments_by_line = payments.by_line(ledger, lots)
   remarks_by_document = remarks.by_document(papers, lots, payments_by_line)
   Findings {

@@ -1,9 +1,11 @@
 // Works out what to pay and what to hold on each invoice line.
+part proofs/payments
+
 import ./chains { Chain, Lot }
-import ./ledger { Ledger, Side }
+import ./ledger { Ledger, Side, linked_on_right }
 import ./money { Amount, Price, cost, written }
 import ./paperwork { Line, Quantity }
-import ./tracing
+import ./tracing { Leg, units_on }
 
 // The units of an invoice line that were delivered for one order line.
 pub data Draw { order: Size, order_price: Price?, units: Int, is_stated: Bool }
@@ -16,35 +18,149 @@ pub type Payment {
   pub readonly not_ordered: Int,
   pub readonly never_arrived: Int,
 }
+  // Each billed unit is counted once.
+  claim @draws.sum(draw => draw.units) + @not_ordered + @never_arrived == @quantity
+  claim @not_ordered >= 0, @never_arrived >= 0, every draw in @draws { draw.units > 0 }
+
+spec fn due(draw: Draw, billed: Int) -> Int {
+  draw.units * if draw.order_price is some(agreed) and agreed < billed { agreed } else { billed }
+}
 
 // What's paid for each of a draw's units.
 fn Payment.rate(self, draw: Draw) -> Price { min(@price, draw.order_price else @price) }
 
-pub fn Payment.pay(self, draw: Draw) -> Amount { cost(draw.units, @rate(draw)) }
+pub fn Payment.pay(self, draw: Draw) -> Amount {
+  claim result == due(draw, @price)
+
+  // Nothing is paid above its order's price, or above what's billed.
+  claim if draw.order_price is some(agreed) and draw.units >= 0 { result <= draw.units * agreed }
+  claim if draw.units >= 0 { result <= draw.units * @price }
+
+  cost(draw.units, @rate(draw))
+}
 
 pub fn Payment.excess(self, draw: Draw) -> Amount { cost(draw.units, @price - @rate(draw)) }
+
+spec fn units_drawn(draws: [Draw], order: Size) -> Int {
+  draws.sum(draw => if draw.order == order { draw.units } else { 0 })
+}
+
+// An invoice line with a price has a payment at that price, which draws on order lines for its item
+// at theirs. No other line has one.
+spec fn is_for(entry: Payment?, line: Line, lines: [Line]) -> Bool {
+  payment = entry else return line.document.kind != :invoice or line.price is none
+  line.document.kind == :invoice
+    and payment.price == line.price
+    and payment.quantity == line.quantity
+    and every draw in payment.draws { draw.is_from(line.item, lines) }
+}
+
+spec fn Draw.is_from(self, item: Str, lines: [Line]) -> Bool {
+  lines.get(@order) is some(order)
+    and order.document.kind == :order
+    and order.item == item
+    and order.price == @order_price
+}
+
+spec fn units_between(lots: [Lot], order: Size?, invoice: Size) -> Int {
+  lots.sum(lot => if lot.chain.order == order and lot.chain.invoice == invoice {
+    lot.units
+  } else {
+    0
+  })
+}
+
+spec fn follows_lots(entry: Payment?, invoice: Size, lots: [Lot]) -> Bool {
+  payment = entry else return true
+  payment.not_ordered == units_between(lots, none, invoice) and every order: Size {
+    units_drawn(payment.draws, order) == units_between(lots, order, invoice)
+  }
+}
+
+// Each payment draws on an order line for just the units that the lots bring from it.
+pub spec fn follow_lots(payments: [Payment?], lots: [Lot], lines: [Line]) -> Bool {
+  payments.size == lines.size and every at: Size {
+    if at < lines.size {
+      is_for(payments[at], lines[at], lines) and follows_lots(payments[at], at, lots)
+    }
+  }
+}
+
+// How many of an order line's units are paid for, on all invoices together.
+pub spec fn units_paid(payments: [Payment?], order: Size) -> Int {
+  payments.sum(entry => if entry is some(payment) { units_drawn(payment.draws, order) } else { 0 })
+}
 
 // Returns a payment for each invoice line that has a price, and none for every other line.
 pub fn by_line(ledger: Ledger, lots: [Lot]) -> List<Payment?> {
   proved require chains.fit(lots, ledger.papers.lines)
+  proved require tracing.follow_links(lots, ledger.links, ledger.papers.lines)
+  claim follow_lots(result, tracing.trace(ledger.papers, lots), ledger.papers.lines)
+  claim every at, entry in result {
+    if entry is some(payment) { payment.never_arrived == ledger.lacking(at, :never_arrived) }
+  }
+
+  claim every at, line in ledger.papers.lines {
+    if line.document.kind == :order { units_paid(result, at) <= linked_on_right(ledger.links, at) }
+  }
 
   lines = ledger.papers.lines
   if lines.all(line => line.billed_price() is none) { return List.filled(lines.size, none) }
 
-  lots_by_invoice = tracing.trace(ledger.papers, lots).group_by(lot => lot.chain.invoice)
+  traced = tracing.trace(ledger.papers, lots)
+  lots_by_invoice = traced.group_by(lot => lot.chain.invoice)
   dashed =
     Set.of(ledger.links.filter(link => not link.is_stated).map(link => (link.left, link.right)))
-  List.filled_by(
-    lines.size,
-    at => settle(lines[at], lots_by_invoice.get(at) else [], lines, dashed),
-  )
+  var payments = List<Payment?>()
+  for at, line in lines {
+    invariant payments.size == at
+    invariant every done, entry in payments { is_for(entry, lines[done], lines) }
+    invariant every done, entry in payments { follows_lots(entry, done, traced) }
+    invariant every done, entry in payments {
+      if entry is some(payment) {
+        payment.never_arrived == ledger.lacking(done, :never_arrived)
+      }
+    }
+
+    billed = lots_by_invoice.get(at) else []
+    proof billed_lots_add_up(traced, billed, at)
+    payments.push(settle(line, billed, lines, dashed))
+  }
+
+  prove every order: Size {
+    units_paid(payments, order) <= units_on(traced, Leg { side: :left, partner: order })
+  } by {
+    no_lot_is_paid_twice(payments, payments.size, traced, order)
+  }
+
+  payments
 }
 
 // `lots` are those that the line bills. `dashed` has the two ends of each dashed link.
 fn settle(line: Line, lots: [Lot], lines: [Line], dashed: Set<(Size, Size)>) -> Payment? {
+  proved require can_settle(line, lots, lines)
+  claim is_for(result, line, lines)
+  claim if result is some(payment) {
+    payment.never_arrived == line.quantity - lots.sum(lot => lot.units)
+      and payment.not_ordered == units_from(lots, none)
+      and every order: Size { units_drawn(payment.draws, order) == units_from(lots, order) }
+  }
+
   price = try line.billed_price()
   var draws = Map<Size, Draw>(), not_ordered = 0
-  for lot in lots {
+  for at, lot in lots {
+    invariant every order, draw in draws {
+      draw.order == order and draw.units > 0 and draw.is_from(line.item, lines)
+    }
+
+    invariant every order: Size {
+      units_drawn(draws.values(), order) == units_from(lots[..at], order)
+    }
+
+    invariant not_ordered == units_from(lots[..at], none), not_ordered >= 0
+    invariant draws.values().sum(draw => draw.units) + not_ordered
+      == lots[..at].sum(done => done.units)
+
     order = lot.chain.order else {
       not_ordered += lot.units
       continue
@@ -77,18 +193,43 @@ fn is_dashed(chain: Chain, dashed: Set<(Size, Size)>) -> Bool {
 }
 
 pub type Totals { pub readonly billed: Amount, pub readonly pay: Amount, pub readonly hold: Amount }
+  claim @pay + @hold == @billed, @pay >= 0, @hold >= 0
+
+spec fn payment_at(payments: [Payment?], line: Size) -> Payment? {
+  if line < payments.size { payments[line] } else { none }
+}
+
+spec fn billed_on(entry: Payment?) -> Int {
+  if entry is some(payment) { payment.quantity * payment.price } else { 0 }
+}
+
+spec fn due_on(entry: Payment?) -> Int {
+  if entry is some(payment) { payment.draws.sum(draw => due(draw, payment.price)) } else { 0 }
+}
 
 // Adds up some lines, such as a document's. It's none unless each of them has a payment.
 pub fn totals(payments: [Payment?], lines: [Size]) -> Totals? {
+  claim (result is none) == any line in lines { payment_at(payments, line) is none }
+  claim if result is some(sum) {
+    sum.billed == lines.sum(line => billed_on(payment_at(payments, line)))
+      and sum.pay == lines.sum(line => due_on(payment_at(payments, line)))
+  }
+
   var sum = Totals { billed: 0, pay: 0, hold: 0 }
   for line in lines { sum.add(try payments[line]) }
   sum
 }
 
 fn Totals.add(edit self, payment: Payment) {
+  claim @billed == old @billed + billed_on(payment), @pay == old @pay + due_on(payment)
+
   @billed += cost(payment.quantity, payment.price)
   @hold += cost(payment.not_ordered, payment.price) + cost(payment.never_arrived, payment.price)
-  for draw in payment.draws {
+  for at, draw in payment.draws {
+    invariant @pay == old @pay + payment.draws[..at].sum(done => due(done, payment.price))
+    invariant @pay + @hold + payment.draws[at..].sum(rest => rest.units) * payment.price == @billed
+    invariant @pay >= 0, @hold >= 0
+
     @pay += payment.pay(draw)
     @hold += payment.excess(draw)
   }

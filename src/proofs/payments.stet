@@ -1,0 +1,39 @@
+// The proof that no order line is paid for more units than were delivered for it.
+part of payments
+
+spec fn units_from(lots: [Lot], order: Size?) -> Int {
+  lots.sum(lot => if lot.chain.order == order { lot.units } else { 0 })
+}
+
+spec fn can_settle(line: Line, lots: [Lot], lines: [Line]) -> Bool {
+  (line.document.kind != :invoice or lots.sum(lot => lot.units) <= line.quantity)
+    and every lot in lots {
+      lot.units > 0 and lot.chain.is_sound(lines) and lines[lot.chain.delivery].item == line.item
+    }
+}
+
+// Each lot has one invoice line, so the first `count` payments can't draw on one twice.
+proof fn no_lot_is_paid_twice(payments: [Payment?], count: Size, lots: [Lot], order: Size) {
+  require count <= payments.size, every lot in lots { lot.units > 0 }
+  require every at: Size {
+    if at < count { follows_lots(payments[at], at, lots) }
+  }
+
+  claim units_paid(payments[..count], order) <= lots.sum(lot => {
+    if lot.chain.order == order and (lot.chain.invoice else count) < count { lot.units } else { 0 }
+  })
+
+  if count > 0 {
+    no_lot_is_paid_twice(payments, count - 1, lots, order)
+    prove follows_lots(payments[count - 1], count - 1, lots),
+      units_between(lots, order, count - 1) >= 0
+  }
+}
+
+proof fn billed_lots_add_up(lots: [Lot], billed: [Lot], invoice: Size) {
+  require billed == lots.filter(lot => lot.chain.invoice == invoice)
+  claim billed.sum(lot => lot.units) == units_on(lots, Leg { side: :right, partner: invoice })
+  claim every order: Size? {
+    units_from(billed, order) == units_between(lots, order, invoice)
+  }
+}

@@ -4,6 +4,10 @@
 - An invoice line names one order, but its delivery came for another. Should it be paid? For now it
   takes that delivery's surplus first, which is held as not ordered. The rest was ordered and did
   arrive, so it's paid on the other order, at no more than that order's price.
+- Two invoices name one order, and their shared delivery has too few of its units for both. The
+  statement gives them to the older invoice. But the remark "bills units … that are counted toward
+  another order" stays where the report has always put it, which may be on that older invoice. Should
+  it move to the one that's paid on the other order? That would change reports that have no prices.
 
 ## Rules that must always hold
 1. Each line's linked and unmatched units add up exactly to its quantity. A delivery line adds up on

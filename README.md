@@ -95,6 +95,9 @@ order a billed unit came from. These rules do, each as far as the ones before it
 3. The oldest invoice line is served first, from the oldest order line first. Undated lines count as
    the newest, and lines of one date go in the order given.
 
+None of these rules sends a unit over a dashed link against a reference, since a guess never
+contradicts one.
+
 ## What's proved, and what isn't
 The proofs run from the lines that were read to the findings that the picture and the report are
 made from. They cover every run that finishes. Start at `Findings.new` in src/findings.stet, and see

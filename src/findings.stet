@@ -6,7 +6,7 @@ import ./matching
 import ./paperwork { Paperwork }
 import ./payments { Payment, Totals }
 import ./remarks
-import ./tracing
+import ./tracing { Dashes }
 
 pub data Findings {
   ledger: Ledger,
@@ -40,7 +40,11 @@ pub fn Findings.new(papers: Paperwork) -> Findings {
   }
 
   // What's paid for is just the units that can be followed along the links from an order.
-  claim if tracing.trace(papers, matching.find_lots(papers)) returns traced {
+  claim if tracing.trace(
+    papers,
+    matching.find_lots(papers),
+    Dashes(result.ledger.links),
+  ) returns traced {
     tracing.follow_links(traced, result.ledger.links, papers.lines)
       and payments.follow_lots(result.payments, traced, papers.lines)
   }

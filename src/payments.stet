@@ -1,11 +1,11 @@
 // Works out what to pay and what to hold on each invoice line.
 part proofs/payments
 
-import ./chains { Chain, Lot }
-import ./ledger { Ledger, Side, linked_on_right }
+import ./chains { Lot }
+import ./ledger { Ledger, linked_on_right }
 import ./money { Amount, Price, cost, written }
 import ./paperwork { Line, Quantity }
-import ./tracing { Leg, units_on }
+import ./tracing { Dashes, Leg, units_on }
 
 // The units of an invoice line that were delivered for one order line.
 pub data Draw { order: Size, order_price: Price?, units: Int, is_stated: Bool }
@@ -95,7 +95,11 @@ pub spec fn units_paid(payments: [Payment?], order: Size) -> Int {
 pub fn by_line(ledger: Ledger, lots: [Lot]) -> List<Payment?> {
   proved require chains.fit(lots, ledger.papers.lines)
   proved require tracing.follow_links(lots, ledger.links, ledger.papers.lines)
-  claim follow_lots(result, tracing.trace(ledger.papers, lots), ledger.papers.lines)
+  claim follow_lots(
+    result,
+    tracing.trace(ledger.papers, lots, Dashes(ledger.links)),
+    ledger.papers.lines,
+  )
   claim every at, entry in result {
     if entry is some(payment) { payment.never_arrived == ledger.lacking(at, :never_arrived) }
   }
@@ -107,10 +111,9 @@ pub fn by_line(ledger: Ledger, lots: [Lot]) -> List<Payment?> {
   lines = ledger.papers.lines
   if lines.all(line => line.billed_price() is none) { return List.filled(lines.size, none) }
 
-  traced = tracing.trace(ledger.papers, lots)
+  dashes = Dashes(ledger.links)
+  traced = tracing.trace(ledger.papers, lots, dashes)
   lots_by_invoice = traced.group_by(lot => lot.chain.invoice)
-  dashed =
-    Set.of(ledger.links.filter(link => not link.is_stated).map(link => (link.left, link.right)))
   var payments = List<Payment?>()
   for at, line in lines {
     invariant payments.size == at
@@ -124,7 +127,7 @@ pub fn by_line(ledger: Ledger, lots: [Lot]) -> List<Payment?> {
 
     billed = lots_by_invoice.get(at) else []
     proof billed_lots_add_up(traced, billed, at)
-    payments.push(settle(line, billed, lines, dashed))
+    payments.push(settle(line, billed, lines, dashes))
   }
 
   prove every order: Size {
@@ -136,8 +139,8 @@ pub fn by_line(ledger: Ledger, lots: [Lot]) -> List<Payment?> {
   payments
 }
 
-// `lots` are those that the line bills. `dashed` has the two ends of each dashed link.
-fn settle(line: Line, lots: [Lot], lines: [Line], dashed: Set<(Size, Size)>) -> Payment? {
+// `lots` are those that the line bills.
+fn settle(line: Line, lots: [Lot], lines: [Line], dashes: Dashes) -> Payment? {
   proved require can_settle(line, lots, lines)
   claim is_for(result, line, lines)
   claim if result is some(payment) {
@@ -174,7 +177,7 @@ fn settle(line: Line, lots: [Lot], lines: [Line], dashed: Set<(Size, Size)>) -> 
     })
 
     draw.units += lot.units
-    if is_dashed(lot.chain, dashed) { draw.is_stated = false }
+    if dashes.are_on(lot.chain) { draw.is_stated = false }
   }
 
   Payment {
@@ -184,12 +187,6 @@ fn settle(line: Line, lots: [Lot], lines: [Line], dashed: Set<(Size, Size)>) -> 
     not_ordered,
     never_arrived: line.quantity - lots.sum(lot => lot.units),
   }
-}
-
-fn is_dashed(chain: Chain, dashed: Set<(Size, Size)>) -> Bool {
-  Side.all.any(side => {
-    chain.partner(side) is some(partner) and dashed.has(chains.ends(chain.delivery, side, partner))
-  })
 }
 
 pub type Totals { pub readonly billed: Amount, pub readonly pay: Amount, pub readonly hold: Amount }

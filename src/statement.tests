@@ -3,7 +3,7 @@ import random
 import ./ledger { Ledger }
 import ./report
 import ./samples { papers_of, priced_rows }
-import ./tracing_model { Unit, billed_units }
+import ./tracing_model { Unit, billed_units, has_dash }
 
 fn shown(cents: Int) -> Text { "{(cents / 100).with_commas()}.{(cents % 100).zero_pad(2)}" }
 
@@ -11,14 +11,6 @@ type Model { billed: Int = 0, pay: Int = 0, rows: Text = "", overcharges: List<T
 
 fn Model.heading(self, name: Str) -> Text {
   "{name}: billed {shown(@billed)}, pay {shown(@pay)}, hold {shown(@billed - @pay)}\n"
-}
-
-fn has_dash(ledger: Ledger, unit: Unit) -> Bool {
-  ledger.links.any(link => {
-    is_first = link.left == unit.order and link.right == unit.delivery
-    is_second = link.left == unit.delivery and link.right == unit.invoice
-    not link.is_stated and (is_first or is_second)
-  })
 }
 
 fn Model.hold(edit self, start: Str, units: Int, price: Int, reason: Str) {

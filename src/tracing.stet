@@ -11,8 +11,8 @@ import ./linking { Pick, carried, placed }
 import ./paperwork { Line, Paperwork }
 import ./references { relation }
 
-// One side's link to a partner, or its stub if that's none. With no delivery line, it's those of
-// all.
+// Picks out the lots that have one partner on a side, or that have none there. It may be limited to
+// one delivery line.
 pub data Leg { side: Side, partner: Size?, delivery: Size? = none }
 
 pub spec fn Leg.has(self, chain: Chain) -> Bool {
@@ -45,8 +45,22 @@ spec fn follow_delivery(lots: [Lot], links: [Link], delivery: Size, quantity: In
   }
 }
 
+// The pairs of lines that a dashed link joins. A solid link may join them too.
+pub type Dashes { pairs: Set<(Size, Size)> }
+
+pub fn Dashes.new(links: [Link]) -> Dashes {
+  guesses = links.filter(link => not link.is_stated)
+  Dashes { pairs: Set.of(guesses.map(link => (link.left, link.right))) }
+}
+
+pub fn Dashes.are_on(self, chain: Chain) -> Bool {
+  Side.all.any(side => {
+    chain.partner(side) is some(partner) and @pairs.has(chains.ends(chain.delivery, side, partner))
+  })
+}
+
 // Returns lots that make the same links, paired across each delivery line by README.md's rule.
-pub fn trace(papers: Paperwork, lots: [Lot]) -> List<Lot> {
+pub fn trace(papers: Paperwork, lots: [Lot], dashes: Dashes) -> List<Lot> {
   proved require every lot in lots { lot.units > 0 and lot.chain.is_sound(papers.lines) }
   claim every lot in result { lot.units > 0 and lot.chain.is_sound(papers.lines) }
   claim every leg: Leg { units_on(result, leg) == units_on(lots, leg) }
@@ -59,7 +73,7 @@ pub fn trace(papers: Paperwork, lots: [Lot]) -> List<Lot> {
       units_on(traced, leg) == groups[..at].sum(done => units_on(done.value, leg))
     }
 
-    traced.append(pair_up(papers, group.key, group.value))
+    traced.append(pair_up(papers, group.key, group.value, dashes))
   }
 
   prove every leg: Leg {
@@ -75,7 +89,7 @@ pub fn trace(papers: Paperwork, lots: [Lot]) -> List<Lot> {
   traced
 }
 
-fn pair_up(papers: Paperwork, delivery: Size, lots: [Lot]) -> List<Lot> {
+fn pair_up(papers: Paperwork, delivery: Size, lots: [Lot], dashes: Dashes) -> List<Lot> {
   proved require every lot in lots { lot.chain.delivery == delivery }
   proved require every lot in lots { lot.units > 0 and lot.chain.is_sound(papers.lines) }
   claim every lot in result { lot.units > 0 and lot.chain.is_sound(papers.lines) }
@@ -86,7 +100,10 @@ fn pair_up(papers: Paperwork, delivery: Size, lots: [Lot]) -> List<Lot> {
   shares = allocation.allocate_in_turn(
     invoices.map(invoice => invoice.units),
     orders.map(order => order.units),
-    (invoice, order) => score(papers.lines, orders[order].line, invoices[invoice].line),
+    (invoice, order) => {
+      chain = Chain { order: orders[order].line, delivery, invoice: invoices[invoice].line }
+      score(chain, papers.lines, dashes)
+    },
   )
 
   proof shares_keep_partners(shares, orders, share => share.supply)
@@ -133,13 +150,15 @@ fn seniority(papers: Paperwork, partner: Size?) -> (Int, Int) {
   (time.days_between(time.date(Moment.epoch()), date), line)
 }
 
-// The goals are to place every unit, to follow references, to go against none, and to bill what was
-// ordered.
-fn score(lines: [Line], order: Size?, invoice: Size?) -> Score<4> {
-  (some(left), some(right)) = (order, invoice) else return Score { goals: [1, 0, 0, 0] }
-  match relation(lines[left], lines[right]) {
-    :named => Score { goals: [1, 1, 0, 1] }
-    :open => Score { goals: [1, 0, 0, 1] }
-    :ruled_out => Score { goals: [1, 0, -1, 1] }
+// The goals are to place every unit, to let no guess contradict a reference, to follow references,
+// to go against none, and to bill what was ordered. The matcher's lots meet the first two in full.
+fn score(chain: Chain, lines: [Line], dashes: Dashes) -> Score<5> {
+  (some(order), some(invoice)) = (chain.order, chain.invoice)
+    else return Score { goals: [1, 0, 0, 0, 0] }
+  match relation(lines[order], lines[invoice]) {
+    :named => Score { goals: [1, 0, 1, 0, 1] }
+    :open => Score { goals: [1, 0, 0, 0, 1] }
+    :ruled_out if dashes.are_on(chain) => Score { goals: [1, -1, 0, -1, 1] }
+    :ruled_out => Score { goals: [1, 0, 0, -1, 1] }
   }
 }

@@ -3,10 +3,14 @@ import ./matching
 import ./samples { matched, papers_of, priced_rows }
 import ./tracing_model { Unit, billed_units }
 
+fn traced_lots(papers: Paperwork) -> List<Lot> {
+  trace(papers, matching.find_lots(papers), Dashes(matched(papers).links))
+}
+
 // Lists each invoice's units and their order, which is "-" for a surplus.
 fn sources(rows: Str) -> Text {
   papers = papers_of(rows)
-  billed: List<Text> = trace(papers, matching.find_lots(papers)).filter_map(lot => {
+  billed: List<Text> = traced_lots(papers).filter_map(lot => {
     order = lot.chain.order.map(line => papers.document_name(line)) else "-"
     "{papers.document_name(try lot.chain.invoice)} {order} {lot.units}"
   })
@@ -37,12 +41,18 @@ test "an invoice that names one order takes a surplus before another order's uni
   expect sources("{with_surplus}\ninvoice,I,pen,17,A,D") == "I - 5, I A 10, I B 2"
 }
 
+// J is older, but only I names the delivery note.
+test "an invoice isn't paid against its reference on the strength of a guess" {
+  expect sources("order,B,pen,1,,D\ndelivery,D,pen,2\ninvoice,J,pen,1,A\ninvoice,I,pen,1,A,D")
+    == "I B 1, J - 1"
+}
+
 test "each billed unit comes from the order that the slow model gives it" (seed: u64) {
   var rng = random.new(seed)
   for _ in 0..10 {
     papers = papers_of(priced_rows(edit rng))
     var expected = billed_units(matched(papers))
-    for lot in trace(papers, matching.find_lots(papers)) {
+    for lot in traced_lots(papers) {
       invoice = lot.chain.invoice else continue
       unit = Unit { order: lot.chain.order, delivery: lot.chain.delivery, invoice }
       expect expected.count(each => each == unit) == lot.units

@@ -5,6 +5,14 @@ import ./paperwork { Line, Paperwork }
 
 pub data Unit { order: Size?, delivery: Size, invoice: Size }
 
+pub fn has_dash(ledger: Ledger, unit: Unit) -> Bool {
+  ledger.links.any(link => {
+    is_first = link.left == unit.order and link.right == unit.delivery
+    is_second = link.left == unit.delivery and link.right == unit.invoice
+    not link.is_stated and (is_first or is_second)
+  })
+}
+
 pub fn billed_units(ledger: Ledger) -> List<Unit> {
   papers = ledger.papers
   var units = List<Unit>()
@@ -20,9 +28,9 @@ pub fn billed_units(ledger: Ledger) -> List<Unit> {
     var sources: List<Size?> =
       orders.sorted_by(order => age(papers, order)).map(order => some(order))
     sources.grow_to(line.quantity, none)
-    for at, order in first_best(papers.lines, invoices, sources).sources {
-      units.push(Unit { order, delivery, invoice: invoices[at] })
-    }
+    best = first_best(ledger, delivery, invoices, sources)
+    expect best.is_allowed
+    for at, order in best.sources { units.push(Unit { order, delivery, invoice: invoices[at] }) }
   }
 
   units
@@ -33,21 +41,33 @@ fn age(papers: Paperwork, line: Size) -> (Text, Size) {
   ("{date}", line)
 }
 
-type Way { named: Int = 0, crossed: Int = 0, ordered: Int = 0, sources: List<Size?> = [] }
+type Way {
+  is_allowed: Bool = true,
+  named: Int = 0,
+  crossed: Int = 0,
+  ordered: Int = 0,
+  sources: List<Size?> = [],
+}
 
-fn Way.merit(self) -> (Int, Int, Int) { (@named, -@crossed, @ordered) }
+fn Way.merit(self) -> (Bool, Int, Int, Int) { (@is_allowed, @named, -@crossed, @ordered) }
 
-fn first_best(lines: [Line], invoices: [Size], sources: [Size?]) -> Way {
+fn first_best(ledger: Ledger, delivery: Size, invoices: [Size], sources: [Size?]) -> Way {
+  lines = ledger.papers.lines
   invoice = invoices.first() else return Way {}
-  var best = Way { named: -1 }
+  var best = Way { is_allowed: false }
   for at, source in sources {
     if sources[..at].has(source) { continue }
-    var way = first_best(lines, invoices[1..], sources[..at] + sources[at + 1..])
+    var way = first_best(ledger, delivery, invoices[1..], sources[..at] + sources[at + 1..])
     way.sources.insert(0, source)
     if source is some(order) {
       said = says(lines[invoice], lines[order]) + says(lines[order], lines[invoice])
       way.ordered += 1
-      if said.has(true) { way.named += 1 } else if said.has(false) { way.crossed += 1 }
+      if said.has(true) {
+        way.named += 1
+      } else if said.has(false) {
+        way.crossed += 1
+        if has_dash(ledger, Unit { order, delivery, invoice }) { way.is_allowed = false }
+      }
     }
 
     if way.merit() > best.merit() { best = way }

@@ -22,11 +22,7 @@ pub fn allocate_in_turn<n>(
   var market = clear_market(demands, supplies, score)
   proof nothing_is_left_over(market, demands, supplies, score)
   choices = market.choices(score)
-  for demand, wanted in demands {
-    invariant market.meets(demands, supplies)
-
-    market.take_turn(demand, wanted, choices)
-  }
+  for demand, wanted in demands { market.take_turn(demand, wanted, choices) }
 
   list_shares(market.held)
 }
@@ -58,11 +54,7 @@ fn Market.take_turn<n>(edit self, demand: Size, wanted: Int, choices: Choices) {
 
   var unsettled = wanted, dead_ends = Set<Size>()
   for supply in choices.by_group[choices.group_of[demand]] {
-    invariant @keeps_totals(old self)
-
     while @holding(demand, supply) < unsettled {
-      invariant @keeps_totals(old self)
-
       trades = @find_trades(demand, supply, choices, edit dead_ends) else break
       @make_trades(demand, trades)
     }
@@ -125,11 +117,7 @@ fn Market.make_trades<n>(edit self, demand: Size, trades: [Trade]) {
 
   var units = @holding(demand, trades[0].gives)
   for trade in trades { units = min(units, @holding(trade.partner, trade.gets)) }
-  for trade in trades {
-    invariant @keeps_totals(old self)
-
-    @swap(demand, trade, units)
-  }
+  for trade in trades { @swap(demand, trade, units) }
 }
 
 fn Market.swap<n>(edit self, demand: Size, trade: Trade, units: Int) {

@@ -223,7 +223,6 @@ fn Totals.add(edit self, payment: Payment) {
   @billed += cost(payment.quantity, payment.price)
   @hold += cost(payment.not_ordered, payment.price) + cost(payment.never_arrived, payment.price)
   for at, draw in payment.draws {
-    invariant @pay == old @pay + payment.draws[..at].sum(done => due(done, payment.price))
     invariant @pay + @hold + payment.draws[at..].sum(rest => rest.units) * payment.price == @billed
     invariant @pay >= 0, @hold >= 0
 

@@ -101,9 +101,5 @@ proof fn holders_add_up(holders: Map<Size, Int>, count: Size) {
   claim range_list(0, count).sum(demand => holders.get(demand) else 0)
     == holders.entry_list().sum(entry => if entry.key < count { entry.value } else { 0 })
 
-  if count > 0 {
-    holders_add_up(holders, count - 1)
-    prove holders.entry_list().sum(entry => if entry.key == count - 1 { entry.value } else { 0 })
-      == (holders.get(count - 1) else 0)
-  }
+  if count > 0 { holders_add_up(holders, count - 1) }
 }

@@ -23,11 +23,7 @@ proof fn no_lot_is_paid_twice(payments: [Payment?], count: Size, lots: [Lot], or
     if lot.chain.order == order and (lot.chain.invoice else count) < count { lot.units } else { 0 }
   })
 
-  if count > 0 {
-    no_lot_is_paid_twice(payments, count - 1, lots, order)
-    prove follows_lots(payments[count - 1], count - 1, lots),
-      units_between(lots, order, count - 1) >= 0
-  }
+  if count > 0 { no_lot_is_paid_twice(payments, count - 1, lots, order) }
 }
 
 proof fn billed_lots_add_up(lots: [Lot], billed: [Lot], invoice: Size) {

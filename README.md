@@ -3,7 +3,8 @@
 Matches the lines of orders, delivery notes and invoices, and draws them as an SVG in three linked
 columns. Each link carries its count, and is dashed if it's a guess. Unmatched units hang as labeled
 stubs, in red where something is **billed but never arrived**. Documents that have nothing to do
-with each other go in separate clusters, with the most urgent first.
+with each other go in separate clusters, with the most urgent first. Given prices, it also says what
+to pay and what to hold on each invoice.
 
     stet build                                # writes tmp/main
     tmp/main examples/lab.csv -o lab.svg      # open it in a browser
@@ -99,9 +100,10 @@ None of these rules sends a unit over a dashed link against a reference, since a
 contradicts one.
 
 ## What's proved, and what isn't
-The proofs run from the lines that were read to the findings that the picture and the report are
-made from. They cover every run that finishes. Start at `Findings.new` in src/findings.stet, and see
-src/chains.stet for just what "stated" and "first" mean.
+The proofs run from the lines that were read to the findings that the picture, the report and the
+statement are made from. They cover every run that finishes. Start at `Findings.new` in
+src/findings.stet. See src/chains.stet for just what "stated" and "first" mean, and
+src/payments.stet for the money.
 
 **Proved:**
 - Each line's linked and unmatched units add up exactly to its quantity. A delivery line adds up on
@@ -124,14 +126,25 @@ src/chains.stet for just what "stated" and "first" mean.
 - Each document and each link is in exactly one cluster.
 - A cluster is classed as "all quantities agree" exactly when it has no stub and no remark, and as
   "read the remarks" exactly when it has a remark and no stub. Finding the remarks is only tested.
+- An invoice bills the sum of its lines' quantities times their prices, and its pay and hold add up
+  exactly to that.
+- Each unit that's paid for follows links from an order line for its item, through a delivery line.
+  All invoices together never pay for more units than those links carry, so none is paid for twice.
+- Each of those units is paid at the lower of the two lines' prices, or at the invoice's if the order
+  line has none.
+- The only other billed units are those of the line's red stub, and those that are traced to a
+  delivery's surplus. Both are held in full.
 
-**Checked as it runs:** other indexes, lookups and sums, such as those of the matcher's search. One
-that failed would stop the program before any output. That none fails, and that the search ends, is
-only tested.
+**Checked as it runs:** other indexes, lookups and sums, such as those of the searches for links
+and for whose units are whose. One that failed would stop the program before any output. That none
+fails, and that the searches end, is only tested.
 
 **Only tested:**
 - Reading the CSV into lines and documents, including that `n/a` changes nothing and `1,234` is
   refused.
+- Reading prices, writing amounts, and that prices never change a link or a stub.
+- Whose units are whose, including that none goes over a dashed link against a reference, and which
+  pay rows say `inferred`. The whole statement is compared with a slow model on generated papers.
 - The choice among stated links where references allow several, and which guesses are made, if any.
   The matcher is compared with slow models on generated papers. It may not make the most links
   solid, or leave the fewest stubs (see NOTES.md).
@@ -141,7 +154,10 @@ only tested.
 - The ordering, which reduces crossings but may not find the fewest.
 - That the picture and the report show the findings. test/audit.py reads back the SVG of over 20,000
   lines, with its counts, dashes, marks, headings and totals. src/report.tests adds up the report.
+- That the statement and the picture show the payments. test/audit.py adds up large statements, and
+  compares them with their pictures.
 
 Ten thousand lines for hundreds of items take under a second, and for one item about five seconds.
 Hundreds of dated lines for one item are slower if they have few references and their quantities
-don't correspond. Ten thousand of those take from 15 seconds to a few minutes.
+don't correspond. Ten thousand of those take from 15 seconds to a few minutes. Prices can as
+much as double the time.

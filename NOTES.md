@@ -6,7 +6,7 @@
   arrive, so it's paid on the other order, at no more than that order's price.
 - Two invoices name one order, and their shared delivery has too few of its units for both. The
   statement gives them to the older invoice. But the remark "bills units … that are counted toward
-  another order" stays where the report has always put it, which may be on that older invoice. Should
+  another order" stays where the report has always put it, perhaps on that older invoice. Should
   it move to the one that's paid on the other order? That would change reports that have no prices.
 
 ## Rules that must always hold
@@ -62,5 +62,5 @@
   has the same document, item and quantity. Within one file, like rows are separate lines.
 - It refuses to read one file twice, or to save over any file that has the columns of papers.
 - A price needs a digit on each side of its point, so `.50` and `4.` are refused. So is `n/a`.
-- A pay row of 0.00 is listed. An invoice line for no units has no rows, but `--pay` needs its price.
-- An invoice's payment is red only if money is held, so missing goods that are free don't make it so.
+- A pay row of 0.00 is listed. A line for no units has no rows, but `--pay` still needs its price.
+- An invoice's payment is red only if money is held, so not for missing goods that are free.

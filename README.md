@@ -62,7 +62,7 @@ can miss a choice that would match everything, and leave stubs on papers that ag
 that may be short for that reason gets a remark. Amber stubs can arise in the same way, and get none.
 
 ## What to pay
-An invoice line bills its quantity times its price. Each billed unit is followed back along the links:
+An invoice line bills its quantity times its price. Each billed unit is traced along the links:
 
 - If it never arrived, or arrived but wasn't ordered, its price is held.
 - Otherwise you pay the lower of the invoice line's price and its order line's, and hold any excess.
@@ -130,7 +130,7 @@ src/payments.stet for the money.
   exactly to that.
 - Each unit that's paid for follows links from an order line for its item, through a delivery line.
   All invoices together never pay for more units than those links carry, so none is paid for twice.
-- Each of those units is paid at the lower of the two lines' prices, or at the invoice's if the order
+- Each such unit is paid at the lower of the two lines' prices, or at the invoice's if the order
   line has none.
 - The only other billed units are those of the line's red stub, and those that are traced to a
   delivery's surplus. Both are held in full.
@@ -159,5 +159,5 @@ fails, and that the searches end, is only tested.
 
 Ten thousand lines for hundreds of items take under a second, and for one item about five seconds.
 Hundreds of dated lines for one item are slower if they have few references and their quantities
-don't correspond. Ten thousand of those take from 15 seconds to a few minutes. Prices can as
-much as double the time.
+don't correspond. Ten thousand of those take from 15 seconds to a few minutes. Prices can
+roughly double the time.

@@ -1,13 +1,14 @@
 # Notes
 
 ## Open questions
-- An invoice line names one order, but its delivery came for another. Should it be paid? For now it
-  takes that delivery's surplus first, which is held as not ordered. The rest was ordered and did
-  arrive, so it's paid on the other order, at no more than that order's price.
-- Two invoices name one order, and their shared delivery has too few of its units for both. The
-  statement gives them to the older invoice. But the remark "bills units … that are counted toward
-  another order" stays where the report has always put it, perhaps on that older invoice. Should
-  it move to the one that's paid on the other order? That would change reports that have no prices.
+- A new invoice, such as a duplicate, can take the units that a paid one was paid for. Listing it
+  "as usual" would pay for them twice, so rule 10 wins and they're held. The papers don't say what a
+  payment was for, so this goes by what the paid line's references allow. Is that right when you
+  knowingly paid for missing goods, on an invoice with no references? It holds as many units of a
+  later invoice for that item, until you give the paid line a reference that rules them out.
+- A paid invoice bills 10 on DN-1, which brought 6. The other 4 come on DN-2, and a new invoice bills
+  them. Should they be held? For now they're paid, since the paid invoice names only DN-1, and its
+  shortfall shows only in the picture and the report. Adding DN-2 to its references holds them.
 
 ## Rules that must always hold
 1. Each line's linked and unmatched units add up exactly to its quantity. A delivery line adds up on
@@ -25,6 +26,10 @@
 10. I never pay for a unit that wasn't both ordered and delivered, never pay for one twice, and
     never pay above its order's price.
 11. Prices never change a link or a stub.
+12. The statement's first line adds up exactly the invoices that it lists.
+13. Papers with no `yes` under `paid` give the same statement, report and picture as they would
+    without that column.
+14. Marking an invoice paid never changes a link or a stub.
 
 ## Other rules
 - A line whose reference can't be met hangs as a stub, and isn't matched elsewhere.
@@ -64,3 +69,8 @@
 - A price needs a digit on each side of its point, so `.50` and `4.` are refused. So is `n/a`.
 - A pay row of 0.00 is listed. A line for no units has no rows, but `--pay` still needs its price.
 - An invoice's payment is red only if money is held, so not for missing goods that are free.
+- Goods that were ordered and did arrive are paid on the order that they came for, even if the
+  invoice line names another. It takes its delivery's surplus first, which is held as not ordered.
+- The remark "bills units … that are counted toward another order" stays where the report puts it,
+  even if it's another invoice that's paid on the other order, since each pay row names its order.
+- A paid invoice keeps its stubs and remarks in the picture, and its `paid` is never red.

@@ -30,6 +30,7 @@ Write a row for each line of each document, in UTF-8:
 | `item` | A code or a name, spelled the same on every document. Case matters. |
 | `quantity` | A whole number of units |
 | `unit_price` | Optional. One unit's price, from 0 to 999999999.99, as in `4`, `4.5` or `4.50`. All are in one currency. It's ignored on delivery rows. |
+| `paid` | Optional. `yes`, `no` or nothing, in any case. A `yes` on any row of an invoice means that you've paid all that it bills, and then none of its rows may say `no`. It's ignored on order and delivery rows. |
 | `order_ref`, `delivery_ref`, `invoice_ref` | Optional. What this line refers to, as in `PO-1`, `PO-1 line 2` or `PO-1; PO-2` |
 | `line` | Optional. The line's number, which is otherwise its place in its document |
 | `date` | Optional. The document's date, as in `2027-01-31`, on any of its rows |

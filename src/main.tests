@@ -567,3 +567,57 @@ test "the statement can be saved, but not asked for with the report" with scenar
     expect both.exit_code == 2 and both.stdout == "" and both.stderr.contains("not both")
   })
 }
+
+const paid_columns = "{priced_columns},paid"
+
+// The invoice's `paid` cell comes next.
+const one_invoice = """
+  order,PO-1,gloves,10,4.00,,,
+  delivery,DN-1,gloves,10,,PO-1,,
+  invoice,INV-1,gloves,10,4.00,PO-1,DN-1,
+  """
+
+fn expect_marked(option: Str, rows: Str, expected: Str) {
+  expect_output(option, "{paid_columns}\n{rows}\n", expected)
+}
+
+test "a paid cell that isn't yes or no is refused, with its place and its cell" with scenarios {
+  with_tool(() => {
+    write_file("papers.csv", "{paid_columns}\n{one_invoice}partly\n")
+    expect run_command("papers.csv --text") == CommandResult {
+      exit_code: 1,
+      stderr: "untangle: papers.csv:4: the paid should be yes, no or empty, not \"partly\"\n",
+    }
+  })
+}
+
+test "an invoice can't be paid in one file and not in another" with scenarios {
+  rows = "order,PO-2,tape,3,2.00,,,\ninvoice,INV-1,tape,3,2.00,PO-2,,no"
+  with_tool(() => {
+    write_file("old.csv", "{paid_columns}\n{one_invoice}yes\n")
+    write_file("new.csv", "{paid_columns}\n{rows}\n")
+    expect run_command("old.csv new.csv --pay") == CommandResult {
+      exit_code: 1,
+      stderr: "untangle: new.csv:3: invoice INV-1 is already marked as paid\n",
+    }
+  })
+}
+
+test "the report doesn't say that an invoice is paid" with scenarios {
+  expect_marked(
+    "--text",
+    "{one_invoice}yes",
+    """
+      3 lines on 3 documents, in 1 cluster
+        0 billed, never arrived
+        0 not billed
+        0 not ordered
+        0 not delivered
+
+      Cluster 1: all quantities agree
+        gloves: 10 from PO-1 line 1 to DN-1 line 1 (stated)
+        gloves: 10 from DN-1 line 1 to INV-1 line 1 (stated)
+
+      """,
+  )
+}

@@ -41,8 +41,10 @@ pub fn Line.billed_price(self) -> Price? {
   if @kind() == :invoice { @price } else { none }
 }
 
-// `lines` holds positions in the Paperwork's `lines`.
-pub data Document { kind: Kind, number: Text, date: time.Date?, lines: List<Size> }
+// `lines` holds positions in the Paperwork's `lines`. `paid` is none if no row says yes or no.
+pub data Document { kind: Kind, number: Text, date: time.Date?, paid: Bool?, lines: List<Size> }
+
+pub fn Document.is_paid(self) -> Bool { @paid == true }
 
 // One row of the input. A row with no line number is numbered by its place in its document.
 pub data Row {
@@ -54,10 +56,11 @@ pub data Row {
   description: Text = "",
   quantity: Quantity,
   price: Price? = none,
+  paid: Bool? = none,
   references: List<Reference> = [],
 }
 
-pub type Clash = repeated_line(Int) | other_date(time.Date)
+pub type Clash = repeated_line(Int) | other_date(time.Date) | other_paid(Bool)
 
 // Everywhere else, a line or a document is known by its position in these lists.
 pub type Paperwork {
@@ -85,7 +88,13 @@ pub fn Paperwork.add(edit self, row: Row) {
   key = DocumentKey(row.kind, row.document)
   position = @document_by_key.get_or_insert(key, @documents.size)
   if position == @documents.size {
-    @documents.push(Document { kind: row.kind, number: row.document, date: none, lines: [] })
+    @documents.push(Document {
+      kind: row.kind,
+      number: row.document,
+      date: none,
+      paid: none,
+      lines: [],
+    })
   }
 
   edit document = @documents[position]
@@ -94,6 +103,11 @@ pub fn Paperwork.add(edit self, row: Row) {
   if row.date is some(date) {
     if document.date is some(earlier) and earlier != date { fail Clash.other_date(earlier) }
     document.date = date
+  }
+
+  if row.paid is some(paid) {
+    if document.paid is some(earlier) and earlier != paid { fail Clash.other_paid(earlier) }
+    document.paid = paid
   }
 
   document.lines.push(@lines.size)

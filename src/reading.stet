@@ -11,7 +11,7 @@ pub data Mistake { file_line: Int, message: Text }
 const required_columns: List<Text> = ["kind", "document", "item", "quantity"]
 
 const optional_columns: List<Text> = [
-  "line", "date", "description", "unit_price", "order_ref", "delivery_ref", "invoice_ref",
+  "line", "date", "description", "unit_price", "paid", "order_ref", "delivery_ref", "invoice_ref",
 ]
 
 const words_for_no_reference: List<Text> = ["n/a", "#n/a", "na", "none", "-", "–", "—"]
@@ -86,6 +86,8 @@ fn describe(clash: Clash, row: Row) -> Text {
   match clash {
     :repeated_line(number) => "{row.kind.noun} {row.document} already has a line {number}"
     :other_date(date) => "{row.kind.noun} {row.document} is already dated {date}"
+    :other_paid(true) => "{row.kind.noun} {row.document} is already marked as paid"
+    :other_paid(false) => "{row.kind.noun} {row.document} is already marked as not paid"
   }
 }
 
@@ -104,6 +106,7 @@ fn read_row(reader: csv.Reader) -> Row {
     description: cell(reader, "description"),
     quantity,
     price: read_price(reader, kind),
+    paid: read_paid(reader, kind),
     references: read_references(reader, kind),
   }
 }
@@ -128,6 +131,16 @@ fn read_price(reader: csv.Reader, kind: Kind) -> Price? {
   price = money.parse_price(text)
     else fail unreadable(reader, "unit_price", "a price such as 4.50, from 0 to 999999999.99")
   price
+}
+
+fn read_paid(reader: csv.Reader, kind: Kind) -> Bool? {
+  if kind != :invoice { return none }
+  match cell(reader, "paid").lower_ascii() {
+    "" => none
+    "yes" => true
+    "no" => false
+    else => fail unreadable(reader, "paid", "yes, no or empty")
+  }
 }
 
 fn read_references(reader: csv.Reader, own_kind: Kind) -> List<Reference> {

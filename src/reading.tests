@@ -226,3 +226,26 @@ test "a price may be empty, and is ignored on a delivery row" {
     """)
   expect papers.lines.map(line => line.price) == [450, none, none, none, 0]
 }
+
+// Reads a row of one document for each cell, and says whether that leaves it paid.
+fn paid_outcome(kind: Str, cells: [Str]) -> Text {
+  rows = cells.map(text => "{kind},X,pen,1,{text}\n").join("")
+  papers = read("kind,document,item,quantity,Paid\n{rows}") catch e {
+    return "{e.file_line}: {e.message}"
+  }
+
+  if papers.documents[0].is_paid() { "paid" } else { "not paid" }
+}
+
+test paid_outcome {
+  "invoice", [""]                     => "not paid"
+  "invoice", ["No", "", "NO"]         => "not paid"
+  "invoice", [" yEs "]                => "paid"
+  "invoice", ["", "yes", "", "YES"]   => "paid"
+  "invoice", ["yes", "", "no", "yes"] => "4: invoice X is already marked as paid"
+  "invoice", ["no", "yes"]            => "3: invoice X is already marked as not paid"
+  "invoice", ["yes", "Y"]             => `3: the paid should be yes, no or empty, not "Y"`
+  "invoice", ["n/a"]                  => `2: the paid should be yes, no or empty, not "n/a"`
+  "order", ["yes", "no", "?"]         => "not paid"
+  "delivery", ["yes", "no", "?"]      => "not paid"
+}

@@ -86,6 +86,15 @@ hold of 0.00 is left out. Each invoice ends with its remarks. The picture and th
 remark on each excess too. In the picture, an invoice whose lines all have prices ends with its
 `pay 40.00, hold 32.00`, in red if anything is held.
 
+### Paid invoices
+The statement leaves out paid invoices, and its first line counts and adds up only those listed. A
+second line says how many were left out, if any were:
+
+    1 invoice: billed 18.00, pay 16.00, hold 2.00
+    2 paid invoices left out
+
+Paid invoices are matched like any others, so no link or stub changes, and nor does the report.
+
 ### Whose units are whose
 Where a delivery line has several links on a side, or a surplus, the links alone don't say which
 order a billed unit came from. These rules do, each as far as the ones before it allow:

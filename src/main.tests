@@ -621,3 +621,81 @@ test "the report doesn't say that an invoice is paid" with scenarios {
       """,
   )
 }
+
+test "the statement leaves out paid invoices, and says how many" with scenarios {
+  rows = """
+    order,PO-1,gloves,10,4.00,,,
+    delivery,DN-1,gloves,3,,PO-1,,
+    delivery,DN-2,gloves,3,,PO-1,,
+    delivery,DN-3,gloves,4,,PO-1,,
+    invoice,INV-1,gloves,3,4.00,PO-1,DN-1,yes
+    invoice,INV-2,gloves,3,4.00,PO-1,DN-2,Yes
+    invoice,INV-3,gloves,4,4.50,PO-1,DN-3,
+    """
+  expect_marked("--pay", rows, """
+    1 invoice: billed 18.00, pay 16.00, hold 2.00
+    2 paid invoices left out
+
+    INV-3: billed 18.00, pay 16.00, hold 2.00
+      line 1, gloves: pay 16.00 for 4 on PO-1 line 1 (stated)
+      line 1, gloves: hold 2.00 for 4 priced above PO-1 line 1
+      INV-3 line 1 charges 4.50 each, but PO-1 line 1 says 4.00.
+
+    """)
+}
+
+test "a yes counts on any row of an invoice, and on no other document" with scenarios {
+  rows = """
+    order,PO-1,tape,3,2.00,,,in advance
+    order,PO-1,tips,5,9.00,,,
+    order,PO-1,flasks,2,4.80,,,
+    order,PO-1,paper,30,3.95,,,yes
+    delivery,DN-1,tape,3,,PO-1,,yes
+    delivery,DN-1,tips,5,,PO-1,,no
+    delivery,DN-1,flasks,2,,PO-1,,
+    delivery,DN-1,paper,20,,PO-1,,?
+    invoice,INV-9,paper,30,3.95,PO-1,DN-1,NO
+    invoice,INV-5,tape,3,2.00,PO-1,DN-1,
+    invoice,INV-2,flasks,2,4.80,PO-1,DN-1,
+    invoice,inv-5,tips,5,9.00,PO-1,DN-1,YES
+    """
+  expect_marked("--pay", rows, """
+    2 invoices: billed 128.10, pay 88.60, hold 39.50
+    1 paid invoice left out
+
+    INV-9: billed 118.50, pay 79.00, hold 39.50
+      line 1, paper: pay 79.00 for 20 on PO-1 line 4 (stated)
+      line 1, paper: hold 39.50 for 10 never arrived
+
+    INV-2: billed 9.60, pay 9.60, hold 0.00
+      line 1, flasks: pay 9.60 for 2 on PO-1 line 3 (stated)
+
+    """)
+}
+
+test "the statement of one invoice is empty if it's paid, and as usual if it isn't" with scenarios {
+  (paid, expected) = each(
+    ("yes", "0 invoices: billed 0.00, pay 0.00, hold 0.00\n1 paid invoice left out\n"),
+    (
+      "no",
+      """
+        1 invoice: billed 40.00, pay 40.00, hold 0.00
+
+        INV-1: billed 40.00, pay 40.00, hold 0.00
+          line 1, gloves: pay 40.00 for 10 on PO-1 line 1 (stated)
+
+        """,
+    ),
+  )
+  expect_marked("--pay", "{one_invoice}{paid}", expected)
+}
+
+test "the statement needs a price on a paid invoice too" with scenarios {
+  with_tool(() => {
+    write_file("papers.csv", "{paid_columns}\ninvoice,INV-1,gloves,10,,,,yes\n")
+    expect run_command("papers.csv --pay") == CommandResult {
+      exit_code: 1,
+      stderr: "untangle: papers.csv:2: --pay needs a unit_price on every invoice row\n",
+    }
+  })
+}

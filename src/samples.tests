@@ -9,8 +9,8 @@ import ./reading
 
 pub fn papers_of(rows: Str) -> Paperwork {
   var papers = Paperwork()
-  text = "kind,document,item,quantity,order_ref,delivery_ref,invoice_ref,date,unit_price\n"
-    + rows.lines().map(row => "{row}{",".repeat(8 - row.count(","))}\n").join("")
+  text = "kind,document,item,quantity,order_ref,delivery_ref,invoice_ref,date,unit_price,paid\n"
+    + rows.lines().map(row => "{row}{",".repeat(9 - row.count(","))}\n").join("")
   _ = reading.read_into(edit papers, text) catch e { panic("a bad sample: {e.message}") }
   papers
 }
@@ -91,6 +91,29 @@ pub fn priced_rows(edit rng: random.Rng) -> Text {
 
   rng.shuffle(edit rows)
   rows.join("")
+}
+
+// Adds a `paid` cell to each of `priced_rows`'s rows. One row of each document in `paid` says yes.
+pub fn marked(rows: Str, paid: [Text]) -> Text {
+  var seen = Set<Text>(), result = ""
+  for row in rows.lines() {
+    document = row.split(',').get(1) else panic("a row has a document")
+    cell = if seen.has(document) { "" } else if paid.has(document) { "yes" } else { "no" }
+    seen.add(document)
+    result.add("{row},{cell}\n")
+  }
+
+  result
+}
+
+// Any of `priced_rows`'s invoices.
+pub fn some_invoices(edit rng: random.Rng) -> List<Text> {
+  var numbers = List<Text>()
+  for number in 0..3 {
+    if rng.below(2) == 0 { numbers.push("invoice{number}") }
+  }
+
+  numbers
 }
 
 pub fn matched(papers: Paperwork) -> Ledger {

@@ -1,19 +1,38 @@
-// What to pay and what to hold on each invoice, as plain text.
+// What to pay and what to hold on each invoice that isn't paid, as plain text.
 import ./findings { Findings }
 import ./money { Amount, cost, written }
 import ./paperwork { Paperwork }
-import ./payments { Draw, Payment }
+import ./payments { Draw, Payment, Totals }
+
+// `listed` holds the positions of documents, and `left_out` counts the paid invoices.
+type Contents { listed: List<Size>, left_out: Size, totals: Totals }
+
+fn Contents.new(findings: Findings) -> Contents {
+  documents = findings.ledger.papers.documents
+  var listed = List<Size>(), left_out = 0
+  for at, document in documents {
+    if document.kind != :invoice { continue }
+    if document.is_paid() { left_out += 1 } else { listed.push(at) }
+  }
+
+  lines = listed.flat_map(at => documents[at].lines)
+  totals = payments.totals(findings.payments, lines) else panic("every invoice line has a price")
+  Contents { listed, left_out, totals }
+}
 
 // Every invoice line must have a price.
 pub fn text(findings: Findings) -> Text {
   papers = findings.ledger.papers
-  invoices = papers.documents.filter(document => document.kind == :invoice)
-  all_lines = invoices.flat_map(invoice => invoice.lines)
-  var statement = heading(findings, invoices.size.with_noun("invoice", "invoices"), all_lines)
+  contents = Contents(findings)
+  var statement = heading(contents.listed.size.with_noun("invoice", "invoices"), contents.totals)
+  if contents.left_out > 0 {
+    statement.add("{contents.left_out.with_noun("paid invoice", "paid invoices")} left out\n")
+  }
 
-  for at, document in papers.documents {
-    if document.kind != :invoice { continue }
-    statement.add("\n{heading(findings, papers.document_name(document.lines[0]), document.lines)}")
+  for at in contents.listed {
+    document = papers.documents[at]
+    totals = findings.totals(at) else panic("every invoice line has a price")
+    statement.add("\n{heading(papers.document_name(document.lines[0]), totals)}")
     for position in document.lines {
       line = papers.lines[position]
       payment = findings.payments[position] else panic("every invoice line has a price")
@@ -28,8 +47,7 @@ pub fn text(findings: Findings) -> Text {
   statement
 }
 
-fn heading(findings: Findings, name: Str, lines: [Size]) -> Text {
-  totals = payments.totals(findings.payments, lines) else panic("every invoice line has a price")
+fn heading(name: Str, totals: Totals) -> Text {
   "{name}: billed {written(totals.billed)}, {totals.label()}\n"
 }
 

@@ -2,7 +2,7 @@
 import random
 import ./ledger { Ledger }
 import ./report
-import ./samples { papers_of, priced_rows }
+import ./samples { marked, papers_of, priced_rows, some_invoices }
 import ./tracing_model { Unit, billed_units, has_dash }
 
 fn shown(cents: Int) -> Text { "{(cents / 100).with_commas()}.{(cents % 100).zero_pad(2)}" }
@@ -53,14 +53,17 @@ test "the statement is the slow model's, and ends each invoice with the report's
   seed: u64,
 ) {
   var rng = random.new(seed)
+  has_marks = each(false, true)
   for _ in 0..5 {
-    papers = papers_of(priced_rows(edit rng))
+    given = priced_rows(edit rng)
+    paid_invoices: List<Text> = if has_marks { some_invoices(edit rng) } else { [] }
+    papers = papers_of(if has_marks { marked(given, paid_invoices) } else { given })
     found = Findings(papers)
     units = billed_units(found.ledger)
     reported = report.text(found)
     var whole = Model {}
     for document in papers.documents {
-      if document.kind != :invoice { continue }
+      if document.kind != :invoice or paid_invoices.has(document.number) { continue }
       var invoice = Model {}
       for at in document.lines {
         invoice.add_line(found.ledger, at, units.filter(unit => unit.invoice == at))
@@ -78,6 +81,12 @@ test "the statement is the slow model's, and ends each invoice with the report's
       for remark in remarks { whole.rows.add("{remark}\n") }
     }
 
-    expect text(found) == whole.heading("3 invoices") + whole.rows
+    (listed, left_out) = [
+      ("3 invoices", ""),
+      ("2 invoices", "1 paid invoice left out\n"),
+      ("1 invoice", "2 paid invoices left out\n"),
+      ("0 invoices", "3 paid invoices left out\n"),
+    ][paid_invoices.size]
+    expect text(found) == whole.heading(listed) + left_out + whole.rows
   }
 }

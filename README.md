@@ -93,7 +93,8 @@ second line says how many were left out, if any were:
     1 invoice: billed 18.00, pay 16.00, hold 2.00
     2 paid invoices left out
 
-Paid invoices are matched like any others, so no link or stub changes, and nor does the report.
+Paid invoices are matched like any others, so no link or stub changes, and nor does the report. In
+the picture, one ends with `paid` in place of any pay and hold, whether or not it has prices.
 
 ### Whose units are whose
 Where a delivery line has several links on a side, or a surplus, the links alone don't say which

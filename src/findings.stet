@@ -84,9 +84,10 @@ pub fn Findings.remarks(self, cluster: Cluster) -> List<Text> {
   cluster.documents.flat_map(document => @remarks_by_document[document].keys())
 }
 
-// It's none unless the document is an invoice whose lines all have prices.
-pub fn Findings.totals(self, document: Size) -> Totals? {
-  payments.totals(@payments, @ledger.papers.documents[document].lines)
+// It's none unless the document is an invoice that isn't paid, and whose lines all have prices.
+pub fn Findings.totals(self, position: Size) -> Totals? {
+  document = @ledger.papers.documents[position]
+  if document.is_paid() { none } else { payments.totals(@payments, document.lines) }
 }
 
 pub fn Findings.summary(self) -> Text {

@@ -82,10 +82,9 @@ fn stacked(ledger: Ledger, cluster: Cluster, arrangement: Arrangement) -> Layout
         y += row.height
       }
 
-      // An invoice whose lines all have prices ends with what to pay.
-      if card.lines.all(line => ledger.papers.lines[line].billed_price() is not none) {
-        y += footer_height
-      }
+      // An invoice ends by saying that it's paid, or with what to pay if its lines all have prices.
+      is_priced = card.lines.all(line => ledger.papers.lines[line].billed_price() is not none)
+      if is_priced or ledger.papers.documents[card.document].is_paid() { y += footer_height }
 
       layout.cards.push(PlacedCard { document: card.document, top, height: y - top, rows })
       y += card_gap

@@ -127,11 +127,15 @@ fn card(findings: Findings, frame: Frame, placed: PlacedCard) -> Html {
 }
 
 fn footer(findings: Findings, frame: Frame, placed: PlacedCard) -> Html {
-  totals = findings.totals(placed.document) else return ""
-  outcome = if totals.hold > 0 { "held" } else { "cleared" }
+  (label, outcome): (Text, Str) = match findings.totals(placed.document) {
+    some(totals) => (totals.label(), if totals.hold > 0 { "held" } else { "cleared" })
+    none if findings.ledger.papers.documents[placed.document].is_paid() => ("paid", "cleared")
+    none => return ""
+  }
+
   x = frame.edge(:invoice, :right) - card_padding
   y = placed.top + placed.height - layout.footer_height + 19
-  "<text class='strong end {outcome}' x='{x}' y='{y}'>{totals.label()}</text>\n"
+  "<text class='strong end {outcome}' x='{x}' y='{y}'>{label}</text>\n"
 }
 
 table mark(verdict: Verdict) -> Str {

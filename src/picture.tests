@@ -1,4 +1,6 @@
-import ./samples { papers_of }
+import random
+import ./report
+import ./samples { marked, papers_of, priced_rows, some_invoices }
 
 fn drawn(rows: Str) -> Text { svg(Findings(papers_of(rows))) }
 
@@ -47,4 +49,32 @@ test "a card is wide enough for the largest payment" {
   found = Findings(papers_of("invoice,I,pen,999999999999,,,,,999999999.99"))
   label = "pay 0.00, hold 999,999,999,989,000,000,000.01"
   expect svg(found).contains(">{label}<") and Frame(found).card_width > label.size * 8
+}
+
+test "a paid invoice ends with one word, in room of its own, whether or not it has prices" {
+  price = each("", "0", "999999999.99")
+  image = drawn("invoice,I,pen,999999999999,,,,,{price},yes")
+  footer = image.lines().first_where(line => line.contains(">paid</text>")) else panic("no footer")
+  expect not footer.contains(" held")
+  expect image.replace(">paid<", ">pay 0.00, hold 0.00<")
+    == drawn("invoice,I,pen,999999999999,,,,,0")
+}
+
+test "marking invoices paid changes no link, stub or report, and a no changes no picture" (
+  seed: u64,
+) {
+  var rng = random.new(seed)
+  for _ in 0..5 {
+    (rows, paid) = (priced_rows(edit rng), some_invoices(edit rng))
+    (plain, found) = (Findings(papers_of(rows)), Findings(papers_of(marked(rows, paid))))
+    expect found.ledger.links == plain.ledger.links
+    for at in 0..plain.ledger.papers.lines.size {
+      expect found.ledger.stubs(at) == plain.ledger.stubs(at)
+    }
+
+    expect report.text(found) == report.text(plain)
+    image = svg(found)
+    expect image.count(">paid<") == paid.size and image.count(">pay ") == 3 - paid.size
+    expect drawn(marked(rows, [])) == svg(plain)
+  }
 }

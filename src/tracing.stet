@@ -144,7 +144,7 @@ fn partners(papers: Paperwork, lots: [Lot], side: Side) -> List<Partner> {
 }
 
 // Undated lines count as the newest. Lines of one date go in the order given.
-fn seniority(papers: Paperwork, partner: Size?) -> (Int, Int) {
+pub fn seniority(papers: Paperwork, partner: Size?) -> (Int, Int) {
   line = partner else return (Int.max_value(), Int.max_value())
   date = papers.documents[papers.document_of(line)].date else return (Int.max_value(), line)
   (time.days_between(time.date(Moment.epoch()), date), line)

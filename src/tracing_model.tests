@@ -36,7 +36,7 @@ pub fn billed_units(ledger: Ledger) -> List<Unit> {
   units
 }
 
-fn age(papers: Paperwork, line: Size) -> (Text, Size) {
+pub fn age(papers: Paperwork, line: Size) -> (Text, Size) {
   date = papers.documents[papers.document_of(line)].date else return ("undated", line)
   ("{date}", line)
 }
@@ -77,7 +77,7 @@ fn first_best(ledger: Ledger, delivery: Size, invoices: [Size], sources: [Size?]
 }
 
 // For each of a line's references to the other's kind, whether it's to the other.
-fn says(line: Line, other: Line) -> List<Bool> {
+pub fn says(line: Line, other: Line) -> List<Bool> {
   line.references.filter(each => each.document.kind == other.kind()).map(each => {
     each.document == other.document and (each.line_number else other.number) == other.number
   })

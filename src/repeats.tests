@@ -1,0 +1,146 @@
+import random
+import ./ledger { Ledger }
+import ./matching
+import ./samples { marked, matched, papers_of, priced_rows, some_invoices }
+import ./tracing_model { age, billed_units, says }
+
+fn repeats_in(papers: Paperwork) -> List<Repeat> {
+  dashes = Dashes(matched(papers).links)
+  find(papers, tracing.trace(papers, matching.find_lots(papers), dashes), dashes)
+}
+
+// The invoices P and Q are paid.
+fn held(rows: Str) -> Text {
+  padded = rows.lines().map(row => "{row}{",".repeat(8 - row.count(","))}").join("\n")
+  papers = papers_of(marked(padded, ["P", "Q"]))
+  texts: List<Text> = repeats_in(papers).map(repeat => {
+    names = [repeat.invoice, repeat.order, repeat.paid_line].map(at => papers.document_name(at))
+    "{repeat.units} of {names[0]} on {names[1]} for {names[2]}"
+  })
+
+  texts.sorted().join(", ")
+}
+
+const ten_pens = "order,A,pen,10\ndelivery,D,pen,10,A"
+
+test "an invoice that takes a paid one's units repeats them" {
+  expect held("{ten_pens}\ninvoice,P,pen,10,A\ninvoice,I,pen,10,A,D") == "10 of I on A for P"
+  expect held("{ten_pens}\ninvoice,I,pen,7,A,D\ninvoice,P,pen,7,A,D") == "4 of I on A for P"
+  expect held("{ten_pens}\ninvoice,P,pen,7,A,D\ninvoice,I,pen,7,A,D") == ""
+}
+
+test "so does one that leaves a paid invoice with a surplus" {
+  expect held("order,A,pen,10\ndelivery,D,pen,15,A\ninvoice,I,pen,5\ninvoice,P,pen,10")
+    == "5 of I on A for P"
+}
+
+test "the newest invoice's units are the ones that are held" {
+  expect held("{ten_pens}\ninvoice,I,pen,5,,D\ninvoice,J,pen,5,,D,,2027-01-01\ninvoice,P,pen,6")
+    == "1 of J on A for P, 5 of I on A for P"
+}
+
+test "a shortfall isn't set against goods that its references rule out" {
+  short = "order,A,pen,20\norder,B,pen,5\ndelivery,D,pen,6,A"
+  expect held("{short}\ninvoice,P,pen,10,A\ndelivery,E,pen,5,B\ninvoice,I,pen,5,B,E") == ""
+  later = "delivery,E,pen,5,A\ninvoice,I,pen,5,A,E"
+  expect held("{short}\ninvoice,P,pen,10,A,D\n{later}") == ""
+  expect held("{short}\ninvoice,P,pen,10,A\n{later}") == "4 of I on A for P"
+}
+
+test "a paid line may have had the units that another paid line has now" {
+  rows = "order,A,pen,2\ndelivery,D,pen,1,A\ndelivery,E,pen,1,A\ninvoice,I,pen,1,,E"
+  expect held("{rows}\ninvoice,P,pen,1,,D;E\ninvoice,Q,pen,1,,D") == "1 of I on A for P"
+}
+
+// The rest is a slow model, written from README.md's rule. It starts from the links, and finds room
+// for one unit at a time.
+type Arrival { order: Size, delivery: Size, invoice: Size? }
+
+// Returns each unit that was both ordered and delivered.
+fn arrivals(ledger: Ledger) -> List<Arrival> {
+  var billed = billed_units(ledger), units = List<Arrival>()
+  for link in ledger.links {
+    if ledger.papers.lines[link.left].kind() != :order { continue }
+    for _ in 0..link.units {
+      at = billed.find_where(unit => unit.order == link.left and unit.delivery == link.right)
+      invoice = if at is some(found) { some(billed.remove(found).invoice) } else { none }
+      units.push(Arrival { order: link.left, delivery: link.right, invoice })
+    }
+  }
+
+  units
+}
+
+fn may_have_had(ledger: Ledger, paid_line: Size, unit: Arrival) -> Bool {
+  lines = ledger.papers.lines
+  (line, order, delivery) = (lines[paid_line], lines[unit.order], lines[unit.delivery])
+  if line.item != delivery.item { return false }
+  of_delivery = says(line, delivery) + says(delivery, line)
+  if unit.invoice == paid_line or of_delivery.has(true) { return true }
+  of_order = says(line, order) + says(order, line)
+  is_guess = ledger.links.any(link => {
+    link.left == unit.order and link.right == unit.delivery and not link.is_stated
+  })
+
+  of_delivery.is_empty() and (of_order.is_empty() or of_order.has(true) or is_guess)
+}
+
+// One unit that a paid line bills, and the unit that it's counted for.
+type Seat { line: Size, unit: Arrival? = none }
+
+fn find_seat(ledger: Ledger, edit seats: List<Seat>, unit: Arrival, edit tried: Set<Size>) -> Bool {
+  for at in 0..seats.size {
+    if tried.has(at) or not may_have_had(ledger, seats[at].line, unit) { continue }
+    tried.add(at)
+    before = seats[at].unit
+    if before is some(other) and not find_seat(ledger, edit seats, other, edit tried) { continue }
+    seats[at].unit = unit
+    return true
+  }
+
+  false
+}
+
+test "just the units that the slow model gives to paid invoices are repeats" (seed: u64) {
+  var rng = random.new(seed)
+  for _ in 0..10 {
+    paid = some_invoices(edit rng)
+    papers = papers_of(marked(priced_rows(edit rng), paid))
+    ledger = matched(papers)
+    var seats = List<Seat>()
+    for at, line in papers.lines {
+      if paid.has(papers.document_name(at)) { seats.grow_by(line.quantity, Seat { line: at }) }
+    }
+
+    // A unit that has a seat keeps one, so those that aren't due go first, and then the newest.
+    newest_last = arrivals(ledger).sorted_by(unit => {
+      (age(papers, unit.invoice else unit.delivery), age(papers, unit.order))
+    })
+
+    var expected = List<Arrival>()
+    for takes_due in [false, true] {
+      for unit in newest_last.reversed() {
+        is_unpaid = unit.invoice is some(line) and not paid.has(papers.document_name(line))
+        if is_unpaid != takes_due { continue }
+        var tried = Set<Size>()
+        if find_seat(ledger, edit seats, unit, edit tried) and is_unpaid { expected.push(unit) }
+      }
+    }
+
+    var found = List<(Size?, Size)>()
+    for repeat in repeats_in(papers) {
+      found.grow_by(repeat.units, (repeat.invoice, repeat.order))
+      expect paid.has(papers.document_name(repeat.paid_line))
+      expect newest_last.any(unit => {
+        (unit.invoice, unit.order) == (some(repeat.invoice), repeat.order)
+          and may_have_had(ledger, repeat.paid_line, unit)
+      })
+    }
+
+    expect found.size == expected.size
+    for pair in found {
+      expect found.count(each => each == pair)
+        == expected.count(unit => (unit.invoice, unit.order) == pair)
+    }
+  }
+}

@@ -74,3 +74,5 @@
 - The remark "bills units … that are counted toward another order" stays where the report puts it,
   even if it's another invoice that's paid on the other order, since each pay row names its order.
 - A paid invoice keeps its stubs and remarks in the picture, and its `paid` is never red.
+- Units that a paid invoice may have paid for have no pay row, and their line keeps any remark on
+  its price. They still count toward whether the pay row for the rest of their order says `inferred`.

@@ -96,6 +96,17 @@ second line says how many were left out, if any were:
 Paid invoices are matched like any others, so no link or stub changes, and nor does the report. In
 the picture, one ends with `paid` in place of any pay and hold, whether or not it has prices.
 
+**One exception keeps you from paying twice.** A new invoice, such as a duplicate, can take the units
+that a paid one was paid for, and leave that one short or with a surplus. So all that a paid line
+bills is counted against units that were ordered and delivered, as far as its references allow. An
+order that's only a guess rules none out. It takes as few as it can from unpaid invoices, from the
+newest invoice line and order line first. Those are held in full, in the picture too:
+
+      line 1, gloves: hold 40.00 for 10 on PO-1 line 1 that INV-1 line 1 may have paid for
+
+If the paid line was for other goods, give it a `delivery_ref` that says so. Nothing is held in this
+way unless a paid invoice bills units of that item that never arrived or weren't ordered.
+
 ### Whose units are whose
 Where a delivery line has several links on a side, or a surplus, the links alone don't say which
 order a billed unit came from. These rules do, each as far as the ones before it allow:

@@ -699,3 +699,29 @@ test "the statement needs a price on a paid invoice too" with scenarios {
     }
   })
 }
+
+test "goods that a paid invoice covered aren't paid for again on a new one" with scenarios {
+  rows = """
+    order,PO-1,gloves,10,4.00,,,
+    order,PO-1,tape,5,2.00,,,
+    delivery,DN-1,gloves,10,,PO-1,,
+    delivery,DN-1,tape,5,,PO-1,,
+    invoice,INV-1,gloves,10,4.00,PO-1,,yes
+    invoice,INV-1,tape,3,2.00,PO-1,,
+    invoice,INV-2,gloves,10,4.50,PO-1,DN-1,
+    invoice,INV-2,tape,5,2.10,PO-1,DN-1,
+    """
+  expect_marked("--pay", rows, """
+    1 invoice: billed 55.50, pay 4.00, hold 51.50
+    1 paid invoice left out
+
+    INV-2: billed 55.50, pay 4.00, hold 51.50
+      line 1, gloves: hold 45.00 for 10 on PO-1 line 1 that INV-1 line 1 may have paid for
+      line 2, tape: pay 4.00 for 2 on PO-1 line 2 (stated)
+      line 2, tape: hold 0.20 for 2 priced above PO-1 line 2
+      line 2, tape: hold 6.30 for 3 on PO-1 line 2 that INV-1 line 2 may have paid for
+      INV-2 line 1 charges 4.50 each, but PO-1 line 1 says 4.00.
+      INV-2 line 2 charges 2.10 each, but PO-1 line 2 says 2.00.
+
+    """)
+}

@@ -5,10 +5,19 @@ import ./chains { Lot }
 import ./ledger { Ledger, linked_on_right }
 import ./money { Amount, Price, cost, written }
 import ./paperwork { Line, Quantity }
+import ./repeats { Repeat }
 import ./tracing { Dashes, Leg, units_on }
 
-// The units of an invoice line that were delivered for one order line.
-pub data Draw { order: Size, order_price: Price?, units: Int, is_stated: Bool }
+// The units of an invoice line that were delivered for one order line. The repeats are among them.
+pub data Draw {
+  order: Size,
+  order_price: Price?,
+  units: Int,
+  is_stated: Bool,
+  repeats: List<Repeat>,
+}
+
+pub fn Draw.payable(self) -> Size { @units - @repeats.sum(repeat => repeat.units) }
 
 // One invoice line, with its draws in the order that their order lines were given.
 pub type Payment {
@@ -23,7 +32,8 @@ pub type Payment {
   claim @not_ordered >= 0, @never_arrived >= 0, every draw in @draws { draw.units > 0 }
 
 spec fn due(draw: Draw, billed: Int) -> Int {
-  draw.units * if draw.order_price is some(agreed) and agreed < billed { agreed } else { billed }
+  units = draw.units - draw.repeats.sum(repeat => repeat.units)
+  units * if draw.order_price is some(agreed) and agreed < billed { agreed } else { billed }
 }
 
 // What's paid for each of a draw's units.
@@ -36,10 +46,10 @@ pub fn Payment.pay(self, draw: Draw) -> Amount {
   claim if draw.order_price is some(agreed) and draw.units >= 0 { result <= draw.units * agreed }
   claim if draw.units >= 0 { result <= draw.units * @price }
 
-  cost(draw.units, @rate(draw))
+  cost(draw.payable(), @rate(draw))
 }
 
-pub fn Payment.excess(self, draw: Draw) -> Amount { cost(draw.units, @price - @rate(draw)) }
+pub fn Payment.excess(self, draw: Draw) -> Amount { cost(draw.payable(), @price - @rate(draw)) }
 
 spec fn units_drawn(draws: [Draw], order: Size) -> Int {
   draws.sum(draw => if draw.order == order { draw.units } else { 0 })
@@ -114,6 +124,8 @@ pub fn by_line(ledger: Ledger, lots: [Lot]) -> List<Payment?> {
   dashes = Dashes(ledger.links)
   traced = tracing.trace(ledger.papers, lots, dashes)
   lots_by_invoice = traced.group_by(lot => lot.chain.invoice)
+  repeats_by_invoice =
+    repeats.find(ledger.papers, traced, dashes).group_by(repeat => repeat.invoice)
   var payments = List<Payment?>()
   for at, line in lines {
     invariant payments.size == at
@@ -127,7 +139,7 @@ pub fn by_line(ledger: Ledger, lots: [Lot]) -> List<Payment?> {
 
     billed = lots_by_invoice.get(at) else []
     proof billed_lots_add_up(traced, billed, at)
-    payments.push(settle(line, billed, lines, dashes))
+    payments.push(settle(line, billed, repeats_by_invoice.get(at) else [], lines, dashes))
   }
 
   prove every order: Size {
@@ -139,8 +151,8 @@ pub fn by_line(ledger: Ledger, lots: [Lot]) -> List<Payment?> {
   payments
 }
 
-// `lots` are those that the line bills.
-fn settle(line: Line, lots: [Lot], lines: [Line], dashes: Dashes) -> Payment? {
+// `lots` are those that the line bills, and `repeated` are its repeats.
+fn settle(line: Line, lots: [Lot], repeated: [Repeat], lines: [Line], dashes: Dashes) -> Payment? {
   proved require can_settle(line, lots, lines)
   claim is_for(result, line, lines)
   claim if result is some(payment) {
@@ -174,6 +186,7 @@ fn settle(line: Line, lots: [Lot], lines: [Line], dashes: Dashes) -> Payment? {
       order_price: lines[order].price,
       units: 0,
       is_stated: true,
+      repeats: repeated.filter(repeat => repeat.order == order),
     })
 
     draw.units += lot.units
@@ -227,7 +240,7 @@ fn Totals.add(edit self, payment: Payment) {
     invariant @pay >= 0, @hold >= 0
 
     @pay += payment.pay(draw)
-    @hold += payment.excess(draw)
+    @hold += payment.excess(draw) + cost(draw.units - draw.payable(), payment.price)
   }
 }
 

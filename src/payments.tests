@@ -1,6 +1,6 @@
 import random
 import ./findings { Findings }
-import ./samples { papers_of, priced_rows }
+import ./samples { marked, papers_of, priced_rows }
 
 // The totals of the last document.
 fn outcome(rows: Str) -> Text? {
@@ -42,5 +42,27 @@ test "prices never change a link or a stub" (seed: u64) {
     for at, line in plain.papers.lines {
       expect line.price is none and priced.stubs(at) == plain.stubs(at)
     }
+  }
+}
+
+// Each week she adds an invoice, and pays it if nothing on it is held.
+test "paying week by week never pays for more units than were ordered and delivered" (seed: u64) {
+  var rng = random.new(seed)
+  for _ in 0..10 {
+    ordered = 1 + rng.below(6)
+    delivered = 1 + rng.below(6)
+    var rows = "order,A,pen,{ordered},,,,,4\ndelivery,D,pen,{delivered},A,,,,\n"
+    var paid = List<Text>(), spent = 0
+    for week in 0..5 {
+      units = 1 + rng.below(4)
+      references = ["A,D", "A,", ",D", ","][rng.below(4)]
+      date = ["", "2027-01-01", "2027-01-09"][rng.below(3)]
+      rows.add("invoice,I{week},pen,{units},{references},,{date},4\n")
+      if outcome(marked(rows, paid)) != "pay {units * 4}.00, hold 0.00" { continue }
+      paid.push("I{week}")
+      spent += units
+    }
+
+    expect spent <= min(ordered, delivered)
   }
 }

@@ -78,3 +78,13 @@ test "marking invoices paid changes no link, stub or report, and a no changes no
     expect drawn(marked(rows, [])) == svg(plain)
   }
 }
+
+test "the picture holds what a paid invoice covered, even if that one has no prices" {
+  image = drawn("""
+    order,A,pen,10,,,,,4
+    delivery,D,pen,10,A
+    invoice,P,pen,10,A,,,,,yes
+    invoice,I,pen,10,A,D,,,4
+    """)
+  expect image.contains(">paid<") and image.contains(">pay 0.00, hold 40.00<")
+}

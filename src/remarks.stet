@@ -202,7 +202,7 @@ fn overcharges(papers: Paperwork, payments_by_line: [Payment?]) -> List<Remark> 
     payment = payments_by_line[at] else continue
     for draw in payment.draws {
       agreed = draw.order_price else continue
-      if payment.excess(draw) == 0 { continue }
+      if payment.price <= agreed { continue }
       text = "{papers.line_name(at)} charges {money.written(payment.price)} each, "
         + "but {papers.line_name(draw.order)} says {money.written(agreed)}."
       remarks.push(Remark { line: at, text })

@@ -55,8 +55,16 @@ fn rows(papers: Paperwork, payment: Payment) -> List<Text> {
   var texts = List<Text?>()
   for draw in payment.draws {
     order = papers.line_name(draw.order)
-    texts.push("pay {for_units(payment.pay(draw), draw.units)} on {order} ({basis(draw)})")
-    texts.push(hold_row(payment.excess(draw), draw.units, "priced above {order}"))
+    units = draw.payable()
+    if units > 0 {
+      texts.push("pay {for_units(payment.pay(draw), units)} on {order} ({basis(draw)})")
+    }
+
+    texts.push(hold_row(payment.excess(draw), units, "priced above {order}"))
+    for repeat in draw.repeats {
+      reason = "on {order} that {papers.line_name(repeat.paid_line)} may have paid for"
+      texts.push(hold_row(cost(repeat.units, payment.price), repeat.units, reason))
+    }
   }
 
   (not_ordered, never_arrived) = (payment.not_ordered, payment.never_arrived)

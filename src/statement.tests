@@ -1,6 +1,10 @@
-// Writes the statement a second way, from the links and one unit at a time.
+// Writes the statement a second way, from the links and one unit at a time. It takes the repeats
+// as given, since repeats.tests has their model.
 import random
 import ./ledger { Ledger }
+import ./repeats { Repeat }
+import ./matching
+import ./tracing { Dashes }
 import ./report
 import ./samples { marked, papers_of, priced_rows, some_invoices }
 import ./tracing_model { Unit, billed_units, has_dash }
@@ -19,7 +23,7 @@ fn Model.hold(edit self, start: Str, units: Int, price: Int, reason: Str) {
   }
 }
 
-fn Model.add_line(edit self, ledger: Ledger, at: Size, units: [Unit]) {
+fn Model.add_line(edit self, ledger: Ledger, at: Size, units: [Unit], repeated: [Repeat]) {
   papers = ledger.papers
   line = papers.lines[at]
   price = line.price else panic("the samples price every invoice line")
@@ -40,9 +44,18 @@ fn Model.add_line(edit self, ledger: Ledger, at: Size, units: [Unit]) {
       )
     }
 
-    @pay += drawn.size * paid
-    @rows.add("{start} pay {shown(drawn.size * paid)} for {drawn.size} on {name} ({basis})\n")
-    @hold(start, drawn.size, price - paid, "priced above {name}")
+    held = repeated.filter(repeat => repeat.invoice == at and repeat.order == position)
+    count = drawn.size - held.sum(repeat => repeat.units)
+    @pay += count * paid
+    if count > 0 {
+      @rows.add("{start} pay {shown(count * paid)} for {count} on {name} ({basis})\n")
+    }
+
+    @hold(start, count, price - paid, "priced above {name}")
+    for repeat in held {
+      payer = papers.line_name(repeat.paid_line)
+      @hold(start, repeat.units, price, "on {name} that {payer} may have paid for")
+    }
   }
 
   @hold(start, units.count(unit => unit.order is none), price, "not ordered")
@@ -60,13 +73,16 @@ test "the statement is the slow model's, and ends each invoice with the report's
     papers = papers_of(if has_marks { marked(given, paid_invoices) } else { given })
     found = Findings(papers)
     units = billed_units(found.ledger)
+    dashes = Dashes(found.ledger.links)
+    repeated =
+      repeats.find(papers, tracing.trace(papers, matching.find_lots(papers), dashes), dashes)
     reported = report.text(found)
     var whole = Model {}
     for document in papers.documents {
       if document.kind != :invoice or paid_invoices.has(document.number) { continue }
       var invoice = Model {}
       for at in document.lines {
-        invoice.add_line(found.ledger, at, units.filter(unit => unit.invoice == at))
+        invoice.add_line(found.ledger, at, units.filter(unit => unit.invoice == at), repeated)
       }
 
       remarks: List<Text> = reported.lines()

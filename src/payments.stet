@@ -230,6 +230,14 @@ pub fn totals(payments: [Payment?], lines: [Size]) -> Totals? {
   sum
 }
 
+pub fn grand_total(parts: [Totals]) -> Totals {
+  Totals {
+    billed: parts.sum(each => each.billed),
+    pay: parts.sum(each => each.pay),
+    hold: parts.sum(each => each.hold),
+  }
+}
+
 fn Totals.add(edit self, payment: Payment) {
   claim @billed == old @billed + billed_on(payment), @pay == old @pay + due_on(payment)
 

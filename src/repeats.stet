@@ -11,6 +11,8 @@ pub data Repeat { invoice: Size, order: Size, paid_line: Size, units: Size }
 
 // `traced` is what tracing.trace returns. The repeats are in the order of their paid lines.
 pub fn find(papers: Paperwork, traced: [Lot], dashes: Dashes) -> List<Repeat> {
+  proved require every lot in traced { lot.units > 0 }
+
   lines = papers.lines
   paid = papers.documents.filter(document => document.is_paid()).flat_map(each => each.lines)
   if paid.is_empty() { return [] }
@@ -33,6 +35,8 @@ fn find_for_item(
   ordered: [Lot],
   dashes: Dashes,
 ) -> List<Repeat> {
+  proved require every lot in ordered { lot.units > 0 }
+
   lines = papers.lines
   due = ordered
     .filter(lot => is_due(papers, lot.chain))

@@ -4,20 +4,36 @@ import ./money { Amount, cost, written }
 import ./paperwork { Paperwork }
 import ./payments { Draw, Payment, Totals }
 
-// `listed` holds the positions of documents, and `left_out` counts the paid invoices.
-type Contents { listed: List<Size>, left_out: Size, totals: Totals }
+type Entry { document: Size, totals: Totals }
+
+// `left_out` counts the paid invoices.
+type Contents { listed: List<Entry>, left_out: Size, totals: Totals }
+  // The first line adds up exactly the invoices that are listed.
+  claim @totals.billed == @listed.sum(entry => entry.totals.billed)
+  claim @totals.pay == @listed.sum(entry => entry.totals.pay)
+  claim @totals.hold == @listed.sum(entry => entry.totals.hold)
 
 fn Contents.new(findings: Findings) -> Contents {
-  documents = findings.ledger.papers.documents
-  var listed = List<Size>(), left_out = 0
-  for at, document in documents {
+  spec given = findings.ledger.papers.documents
+
+  // Each invoice that isn't paid is listed once, with its own totals, and the rest are counted.
+  claim result.listed.map(entry => entry.document)
+    == range_list(0, given.size).filter(at => given[at].kind == :invoice and given[at].paid != true)
+  claim every entry in result.listed { findings.totals(entry.document) == entry.totals }
+  claim result.left_out == given.count(each => each.kind == :invoice and each.paid == true)
+
+  var listed = List<Entry>(), left_out = 0
+  for at, document in findings.ledger.papers.documents {
     if document.kind != :invoice { continue }
-    if document.is_paid() { left_out += 1 } else { listed.push(at) }
+    if document.is_paid() {
+      left_out += 1
+    } else {
+      totals = findings.totals(at) else panic("every invoice line has a price")
+      listed.push(Entry { document: at, totals })
+    }
   }
 
-  lines = listed.flat_map(at => documents[at].lines)
-  totals = payments.totals(findings.payments, lines) else panic("every invoice line has a price")
-  Contents { listed, left_out, totals }
+  Contents { listed, left_out, totals: payments.grand_total(listed.map(entry => entry.totals)) }
 }
 
 // Every invoice line must have a price.
@@ -29,10 +45,9 @@ pub fn text(findings: Findings) -> Text {
     statement.add("{contents.left_out.with_noun("paid invoice", "paid invoices")} left out\n")
   }
 
-  for at in contents.listed {
-    document = papers.documents[at]
-    totals = findings.totals(at) else panic("every invoice line has a price")
-    statement.add("\n{heading(papers.document_name(document.lines[0]), totals)}")
+  for entry in contents.listed {
+    document = papers.documents[entry.document]
+    statement.add("\n{heading(papers.document_name(document.lines[0]), entry.totals)}")
     for position in document.lines {
       line = papers.lines[position]
       payment = findings.payments[position] else panic("every invoice line has a price")
@@ -41,7 +56,7 @@ pub fn text(findings: Findings) -> Text {
       }
     }
 
-    for remark in findings.remarks_by_document[at] { statement.add("  {remark}\n") }
+    for remark in findings.remarks_by_document[entry.document] { statement.add("  {remark}\n") }
   }
 
   statement

@@ -11,7 +11,7 @@ import xml.etree.ElementTree as xml
 
 SVG = "{http://www.w3.org/2000/svg}"
 
-Row = collections.namedtuple("Row", "kind document line item quantity order_ref delivery_ref unit_price", defaults=[""])
+Row = collections.namedtuple("Row", "kind document line item quantity order_ref delivery_ref unit_price paid", defaults=["", ""])
 Wire = collections.namedtuple("Wire", "left right units is_dashed")
 Stub = collections.namedtuple("Stub", "row units label")
 Verdict = collections.namedtuple("Verdict", "urgency style color mark heading")
@@ -66,6 +66,12 @@ def with_prices(rows, max_cents):
         return f"{whole}.{hundredths:02}" if row.kind == "invoice" or rng.random() < 0.9 else ""
 
     return [row._replace(unit_price=price(row)) for row in rows]
+
+
+def with_paid(rows):
+    """Says yes on the first line of about half the documents, of every kind."""
+    rng = random.Random(3)
+    return [row._replace(paid="yes") if row.line == 1 and rng.random() < 0.5 else row for row in rows]
 
 
 def cents(amount):
@@ -252,7 +258,8 @@ def audit_statement(rows, panels):
         wired[wire.left] += wire.units
         wired[wire.right] += wire.units
     billed = collections.Counter()
-    for row in (row for row in rows if row.kind == "invoice"):
+    left_out = {row.document for row in rows if row.kind == "invoice" and row.paid}
+    for row in (row for row in rows if row.kind == "invoice" and row.document not in left_out):
         billed[row.document] += row.quantity * cents(row.unit_price)
 
     summary, *sections = run(rows, "--pay").decode().split("\n\n")
@@ -274,7 +281,15 @@ def audit_statement(rows, panels):
     assert all(units <= wired[row] for row, units in paid.items()), "a unit with no wire is paid for"
     assert list(map(cents, re.findall(r"[\d,]+\.\d\d", summary))) == list(map(sum, zip(*totals))), summary
     assert list(payments) == list(billed), "the invoices aren't as they were given"
+    assert summary.startswith(f"{len(billed):,} invoices: "), summary
+    assert summary.splitlines()[1:] == ([f"{len(left_out):,} paid invoices left out"] if left_out else []), summary
+    payments.update({name: ("paid", False) for name in left_out})
     assert payments == {name: shown for panel in panels for name, shown in panel.payments.items()}
+
+
+def wires_and_stubs(panels):
+    wires = [(wire.left[:3], wire.right[:3], wire.units, wire.is_dashed) for panel in panels for wire in panel.wires]
+    return wires, [(stub.row[:3], stub.units, stub.label) for panel in panels for stub in panel.stubs]
 
 
 def run(rows, *options):
@@ -307,7 +322,11 @@ for priced in (
     with_prices(generate(order_lines=4000, item_count=300, max_quantity=60, spread=3), max_cents=2),
     with_prices(generate(order_lines=600, item_count=1, max_quantity=999_999_999_999, spread=3), 99_999_999_999),
 ):
-    audit_statement(priced, audit(priced))
+    panels, marked = audit(priced), with_paid(priced)
+    audit_statement(priced, panels)
+    marked_panels = audit(marked)
+    audit_statement(marked, marked_panels)
+    assert wires_and_stubs(marked_panels) == wires_and_stubs(panels), "marking invoices paid changed them"
 
 small_clusters = audit(generate(order_lines=800, item_count=100_000, max_quantity=2000, spread=1))
 assert {panel.verdict() for panel in small_clusters} == {AGREES, UNMATCHED, NEVER_ARRIVED}

@@ -1,6 +1,7 @@
 #!/usr/bin/env python3
 """Checks that $PROGRAM matches years of dated papers for one item in seconds, and that it finds just
-the units that were lost. Also checks that it pays for one delivery of many orders in seconds."""
+the units that were lost. Also checks that it pays for one delivery of many orders in seconds, and
+for the last few invoices of those years."""
 import datetime
 import os
 import random
@@ -60,8 +61,23 @@ def check_one_delivery(count):
     assert total == f"{count:,} invoices: billed {billed}, pay {billed}, hold 0.00", total
 
 
+def check_mostly_paid(unpaid_count):
+    """With no references, any invoice could be for any goods. So what's left to pay for is just
+    what arrived, less what the paid invoices bill."""
+    rows = [row.strip().split(",") for row in generate(line_count=5000, orders_a_day=1, referenced=0)[0]]
+    paid = [row for row in rows if row[0] == "invoice"][:-unpaid_count]
+    due = sum(int(row[3]) for row in rows if row[0] == "delivery") - sum(int(row[3]) for row in paid)
+    text = "kind,document,item,quantity,date,order_ref,unit_price,paid\n"
+    text += "".join(",".join([*row, "1", "yes" if row in paid else ""]) + "\n" for row in rows)
+    command = [os.environ["PROGRAM"], "--pay"]
+    statement = subprocess.run(command, input=text, text=True, stdout=subprocess.PIPE, check=True, timeout=TIME_LIMIT)
+    total = statement.stdout.splitlines()[0]
+    assert total.startswith(f"{unpaid_count} invoices: ") and f" pay {due:,}.00," in total, (total, due)
+
+
 check(orders_a_day=1, referenced=0)
 check(orders_a_day=1, referenced=0.5)
 check(orders_a_day=10, referenced=0.2)
 check(orders_a_day=3, referenced=0.9)
 check_one_delivery(count=3000)
+check_mostly_paid(unpaid_count=80)

@@ -47,6 +47,12 @@ test "a shortfall isn't set against goods that its references rule out" {
   expect held("{short}\ninvoice,P,pen,10,A\n{later}") == "4 of I on A for P"
 }
 
+test "goods that are only guessed to be for another order may be a paid invoice's" {
+  rows = "order,A,pen,1\norder,B,pen,1\ndelivery,D,pen,1"
+  expect held("{rows}\ninvoice,I,pen,1,B\ninvoice,P,pen,1,A") == "1 of I on B for P"
+  expect held("{rows}\ninvoice,I,pen,1,B,D\ninvoice,P,pen,1,A") == ""
+}
+
 test "a paid line may have had the units that another paid line has now" {
   rows = "order,A,pen,2\ndelivery,D,pen,1,A\ndelivery,E,pen,1,A\ninvoice,I,pen,1,,E"
   expect held("{rows}\ninvoice,P,pen,1,,D;E\ninvoice,Q,pen,1,,D") == "1 of I on A for P"

@@ -84,7 +84,7 @@ An invoice line bills its quantity times its price. Each billed unit is traced a
 A pay row says `inferred` if any of its units passes between two lines that a dashed link joins. A
 hold of 0.00 is left out. Each invoice ends with its remarks. The picture and the report have the
 remark on each excess too. In the picture, an invoice whose lines all have prices ends with its
-`pay 40.00, hold 32.00`, in red if anything is held.
+`pay 40.00, hold 32.00`, in red if anything is held, unless it's paid.
 
 ### Paid invoices
 The statement leaves out paid invoices, and its first line counts and adds up only those listed. A
@@ -124,8 +124,8 @@ contradicts one.
 ## What's proved, and what isn't
 The proofs run from the lines that were read to the findings that the picture, the report and the
 statement are made from. They cover every run that finishes. Start at `Findings.new` in
-src/findings.stet. See src/chains.stet for just what "stated" and "first" mean, and
-src/payments.stet for the money.
+src/findings.stet. See src/chains.stet for just what "stated" and "first" mean,
+src/payments.stet for the money, and src/statement.stet for its first line.
 
 **Proved:**
 - Each line's linked and unmatched units add up exactly to its quantity. A delivery line adds up on
@@ -151,11 +151,14 @@ src/payments.stet for the money.
 - An invoice bills the sum of its lines' quantities times their prices, and its pay and hold add up
   exactly to that.
 - Each unit that's paid for follows links from an order line for its item, through a delivery line.
-  All invoices together never pay for more units than those links carry, so none is paid for twice.
+  All invoices together never pay for more units than those links carry, so one statement never
+  pays for a unit twice. Not paying again for what a paid invoice covered is only tested.
 - Each such unit is paid at the lower of the two lines' prices, or at the invoice's if the order
   line has none.
-- The only other billed units are those of the line's red stub, and those that are traced to a
-  delivery's surplus. Both are held in full.
+- The only other billed units are those of the line's red stub, those that are traced to a
+  delivery's surplus, and those that were found to count toward a paid invoice. All are held in full.
+- The statement lists each invoice that isn't paid once, and counts the others as left out. Its first
+  line's amounts are exactly the sums of those listed. Printing them is only tested.
 
 **Checked as it runs:** other indexes, lookups and sums, such as those of the searches for links
 and for whose units are whose. One that failed would stop the program before any output. That none
@@ -165,6 +168,8 @@ fails, and that the searches end, is only tested.
 - Reading the CSV into lines and documents, including that `n/a` changes nothing and `1,234` is
   refused.
 - Reading prices, writing amounts, and that prices never change a link or a stub.
+- Reading `paid`, that it never changes a link, a stub or the report, and that a `no` changes nothing.
+- Which units count toward a paid invoice. That's compared with a slow model on generated papers.
 - Whose units are whose, including that none goes over a dashed link against a reference, and which
   pay rows say `inferred`. The whole statement is compared with a slow model on generated papers.
 - The choice among stated links where references allow several, and which guesses are made, if any.
@@ -182,4 +187,5 @@ fails, and that the searches end, is only tested.
 Ten thousand lines for hundreds of items take under a second, and for one item about five seconds.
 Hundreds of dated lines for one item are slower if they have few references and their quantities
 don't correspond. Ten thousand of those take from 15 seconds to a few minutes. Prices can
-roughly double the time.
+roughly double the time. Hundreds of paid lines that are short of one item add more: up to ten
+seconds if the item has 5,000 lines, and about two minutes if it has 10,000.

@@ -96,7 +96,7 @@ second line says how many were left out, if any were:
 Paid invoices are matched like any others, so no link or stub changes, and nor does the report. In
 the picture, one ends with `paid` in place of any pay and hold, whether or not it has prices.
 
-**One exception keeps you from paying twice.** A new invoice, such as a duplicate, can take the units
+**One exception guards against paying twice.** A new invoice, such as a duplicate, can take the units
 that a paid one was paid for, and leave that one short or with a surplus. So all that a paid line
 bills is counted against units that were ordered and delivered, as far as its references allow. An
 order that's only a guess rules none out. It takes as few as it can from unpaid invoices, from the
@@ -106,6 +106,9 @@ newest invoice line and order line first. Those are held in full, in the picture
 
 If the paid line was for other goods, give it a `delivery_ref` that says so. Nothing is held in this
 way unless a paid invoice bills units of that item that never arrived or weren't ordered.
+
+This doesn't catch every repeat (see REVIEWS.md), so look over the picture's stubs and remarks before
+you pay.
 
 ### Whose units are whose
 Where a delivery line has several links on a side, or a surplus, the links alone don't say which
@@ -123,42 +126,51 @@ contradicts one.
 
 ## What's proved, and what isn't
 The proofs run from the lines that were read to the findings that the picture, the report and the
-statement are made from. They cover every run that finishes. Start at `Findings.new` in
-src/findings.stet. See src/chains.stet for just what "stated" and "first" mean,
-src/payments.stet for the money, and src/statement.stet for its first line.
+statement are made from. They cover every run that finishes. Where a rule speaks of an invoice's or
+a cluster's lines, gathering the right lines for each document is only tested.
 
-**Proved:**
+To read the claims, start at `Findings.new` in src/findings.stet. See src/chains.stet for references,
+src/payments.stet for the money, and src/statement.stet for the statement's first line.
+
+**Proved about links:**
 - Each line's linked and unmatched units add up exactly to its quantity. A delivery line adds up on
   both sides.
 - No unit is matched twice: the links on one side of a line never carry more than it has.
 - A link only joins lines for the same item, in neighboring columns.
-- Stated references come first. If a delivered unit could have a stated link, it's only guessed or
-  left hanging when stated links have used up the line at the other end. That covers two lines where
-  one names the other, and two that are tied through the order or invoice that the unit has on its
-  other side. A unit with no order line is tied to an invoice if both refer to one order, even one
-  that wasn't supplied. Named links come before tied ones in the same way.
-- A link is solid if it's stated in one of those ways, and is otherwise marked as a guess.
-- No link goes against a line's references, unless the line at its other end names it. No guess lets
-  an invoice that names one order take goods that are linked to another. If it's only the order that
-  names the invoice, such a guess is allowed, and gets a remark (see NOTES.md).
-- The ledger holds the lines that were read, and exactly the units that the matcher placed. The
-  matcher never proposes a link that the ledger refuses.
+- A link is solid if it's stated, and is otherwise marked as a guess. It's stated if:
+  - one of its two lines names the other, or
+  - references tie both lines to the order or invoice on the delivery's other side, or
+  - its units have no order line, and both lines name one order, even one that wasn't supplied.
+- Stated links come first. A delivered unit that could have one is only guessed or left hanging when
+  other stated links have used up the line at the far end. In the same way, a link where one line
+  names the other comes before the other two kinds.
+- No link goes against a line's references, unless the line at its other end names it.
+- No guess links an invoice that names one order to goods that are linked to another. This doesn't
+  cover an invoice that names no order, even if an order names it.
+- The findings have just the lines that were read, and just the links that the matcher chose.
 - Each stub has the right count and kind, so an invoice line's unmatched units, and no others, are
-  classed as billed but never arrived. The totals and each line's verdict agree with the stubs.
+  classed as billed but never arrived. The totals, and whether each line is classed as agreeing,
+  follow from the stubs.
 - Each document and each link is in exactly one cluster.
 - A cluster is classed as "all quantities agree" exactly when it has no stub and no remark, and as
   "read the remarks" exactly when it has a remark and no stub. Finding the remarks is only tested.
+
+**Proved about money, within one statement or picture:**
 - An invoice bills the sum of its lines' quantities times their prices, and its pay and hold add up
   exactly to that.
-- Each unit that's paid for follows links from an order line for its item, through a delivery line.
-  All invoices together never pay for more units than those links carry, so one statement never
-  pays for a unit twice. Not paying again for what a paid invoice covered is only tested.
-- Each such unit is paid at the lower of the two lines' prices, or at the invoice's if the order
-  line has none.
-- The only other billed units are those of the line's red stub, those that are traced to a
-  delivery's surplus, and those that were found to count toward a paid invoice. All are held in full.
+- You only pay for units that are linked from an order line for their item, through a delivery line.
+  All invoices together never pay for more units than those links carry, so none is paid for twice.
+- Each such unit is paid at the lower of the invoice's price and the order's, or at the invoice's if
+  the order line has none.
+- Every other billed unit is held in full, because it's in a red stub, is a delivery's surplus, or
+  was counted toward a paid invoice.
 - The statement lists each invoice that isn't paid once, and counts the others as left out. Its first
-  line's amounts are exactly the sums of those listed. Printing them is only tested.
+  line's amounts are exactly the sums of those listed.
+
+**Not proved: that you never overpay from one week to the next.** That's the rule, but nothing is
+proved about which units count toward a paid invoice. The proofs would hold if none did, or if all
+did and you were told to pay nothing. REVIEWS.md shows three ways in which a statement overpays
+today, once an earlier invoice is marked paid.
 
 **Checked as it runs:** other indexes, lookups and sums, such as those of the searches for links
 and for whose units are whose. One that failed would stop the program before any output. That none

@@ -76,6 +76,22 @@ test "papers are never saved over, wherever the input comes from" with scenarios
   })
 }
 
+fn expect_kept(contents: [u8]) {
+  write_file("a.csv", contents)
+  expect run_command("-o a.csv others.csv")
+    == CommandResult { exit_code: 2, stderr: "untangle: the output would replace a.csv\n" }
+  expect scenarios.read_file_bytes("a.csv") == contents
+}
+
+test "a sheet that can't be read as papers isn't saved over" with scenarios {
+  with_tool(() => {
+    expect_kept("Lab supplies, 2026\n{orders}")
+    expect_kept("kind,document,item,quantity,note,note\norder,PO-1,gloves,10,a,b\n")
+    expect_kept(concat([[0xff, 0xfe], orders.bytes.flat_map(byte => [byte, 0])]))  // UTF-16
+    expect_kept("PK\u{3}\u{4}[Content_Types].xml")                                 // a workbook
+  })
+}
+
 test "an earlier picture or report can be saved over" with scenarios {
   with_tool(() => {
     for option in ["", "", "--text", "--text"] {

@@ -102,6 +102,39 @@ test "an earlier picture or report can be saved over" with scenarios {
   })
 }
 
+fn expect_replaced(contents: [u8]) {
+  write_file("out", contents)
+  expect run_command("--text orders.csv others.csv -o out") == CommandResult {}
+  expect scenarios.read_file("out") == expected_report
+}
+
+test "a file of any other bytes is saved over only if it's empty" (bytes: List<u8>) with scenarios {
+  with_tool(() => if bytes.is_empty() { expect_replaced(bytes) } else { expect_kept(bytes) })
+}
+
+test "a file is saved over just if its start is all of an output's" (seed: u64, rest: List<u8>)
+    with scenarios {
+  var rng = random.new(seed), input = "{priced_columns}\n"
+  for _ in 0..rng.below(4) {
+    kind = paperwork.Kind.all[rng.below(3)].name
+    input.add("{kind},N{rng.below(2)},pen,{rng.below(3)},{rng.below(3000)}.50,,\n")
+  }
+
+  // Any SVG could have the picture's first line.
+  (option, line_count) = each(("", 2), ("--text", 1), ("--pay", 1))
+  with_tool(() => {
+    output = run_command(option, input: input).stdout
+    start = output.lines()[..line_count].join("\n").bytes
+    expect_replaced(output)
+    expect_replaced(concat([start, "\n", rest]))
+
+    at = rng.below(start.size + 1)
+    expect_kept(concat([start[..at], "?", output.bytes[at..]]))
+    expect_kept(concat([start[..rng.below(start.size - 4)], "\n", rest]))
+    expect_kept("Lab supplies\n{output}")
+  })
+}
+
 test "a file isn't counted twice" with scenarios {
   with_tool(() => {
     expect run_command("orders.csv ./orders.csv")

@@ -30,6 +30,7 @@
 13. Papers with no `yes` under `paid` give the same statement, report and picture as they would
     without that column.
 14. Marking an invoice paid never changes a link or a stub.
+15. Saving never destroys a file that doesn't begin as this program's output does.
 
 ## Other rules
 - A line whose reference can't be met hangs as a stub, and isn't matched elsewhere.
@@ -65,7 +66,10 @@
 - Items that differ only in case get a remark, but aren't joined.
 - A document may go on in another file. But a row with no line number is refused if an earlier file
   has the same document, item and quantity. Within one file, like rows are separate lines.
-- It refuses to read one file twice, or to save over any file that has the columns of papers.
+- It refuses to read one file twice.
+- `-o` knows its own output by the whole first line, and a picture by its title too. So it won't
+  replace another program's SVG, or a file that it can't read. `-o /dev/stdout >> log` counts as
+  saving to log.
 - A price needs a digit on each side of its point, so `.50` and `4.` are refused. So is `n/a`.
 - A pay row of 0.00 is listed. A line for no units has no rows, but `--pay` still needs its price.
 - An invoice's payment is red only if money is held, so not for missing goods that are free.

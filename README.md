@@ -15,6 +15,9 @@ Give it any number of CSV files, or none to read standard input. Without `-o` it
 with 0 whatever it finds, 1 for a mistake in the CSV, 2 for a wrong option or file, and 3 if the
 output couldn't be written.
 
+`-o` replaces a file only if it's empty, or begins as this program's picture, report or statement
+does. Any other file is left untouched, and it exits with 2.
+
 ## The input
 Write a row for each line of each document, in UTF-8:
 
@@ -179,6 +182,7 @@ fails, and that the searches end, is only tested.
 **Only tested:**
 - Reading the CSV into lines and documents, including that `n/a` changes nothing and `1,234` is
   refused.
+- That `-o` replaces only an empty file or an earlier output. It looks just before it saves.
 - Reading prices, writing amounts, and that prices never change a link or a stub.
 - Reading `paid`, that it never changes a link, a stub or the report, and that a `no` changes nothing.
 - Which units count toward a paid invoice. That's compared with a slow model on generated papers.

@@ -3,6 +3,7 @@ import cli
 import io
 import system
 import ./findings { Findings }
+import ./outputs
 import ./paperwork { Paperwork }
 import ./picture
 import ./reading
@@ -36,24 +37,29 @@ fn read_file(edit papers: Paperwork, file: cli.File?, needs_prices: Bool) {
   }
 }
 
-// It goes by what a file holds, since papers that come through standard input have no name.
-fn holds_papers(path: Path) -> Bool {
-  if io.stat(path)?.kind != :file { return false }
-  bytes = io.read(path) catch io.Error { reason: :denied, .. } { return false }
-  reading.has_heading(bytes.utf8_lossy())
+// It goes by what a file holds, since papers that come through standard input have no name. Writing
+// to a pipe or a device loses nothing.
+fn can_replace(path: Path) -> Bool {
+  if io.stat(path)?.kind != :file { return true }
+  var start = List<u8>()
+  io.open(path).read_with(max_bytes: outputs.opening_size, f: chunk => start.extend(chunk))
+  start.is_empty() or outputs.begins_as_one(start)
 }
 
-// A file that's read twice would double its quantities, and papers that are saved over would be
-// lost.
+fn check_output(out: cli.File?) {
+  file = out else return
+  is_free = can_replace(file.path()) catch e { fail Failure.bad_file("{e}") }
+  if not is_free {
+    fail Failure.bad_file("the output would replace {file.text()}")
+  }
+}
+
+// A file that's read twice would double its quantities.
 fn check_files(options: Options) {
   for at, file in options.files {
     if options.files[..at].any(earlier => io.is_same_file(earlier.path(), file.path())) {
       fail Failure.bad_file("{file.text()} is given twice")
     }
-  }
-
-  if options.out is some(out) and holds_papers(out.path()) {
-    fail Failure.bad_file("the output would replace {out.text()}")
   }
 }
 
@@ -64,11 +70,15 @@ fn render(found: Findings, options: Options) -> Text {
 
 fn run(options: Options) {
   check_files(options) catch io.Error(e) { fail Failure.bad_file("{e}") }
+  check_output(options.out)
   var papers = Paperwork()
   if options.files.is_empty() { read_file(edit papers, none, needs_prices: options.pay) }
   for file in options.files { read_file(edit papers, file, needs_prices: options.pay) }
 
   output = render(Findings(papers), options)
+
+  // Reading and matching can take minutes, in which the file may have changed.
+  check_output(options.out)
   io.save_or_print(options.out?.path(), add => add(output)) catch e {
     fail Failure.write_failed("the output wasn't written: {e}")
   }

@@ -108,6 +108,15 @@ fn expect_replaced(contents: [u8]) {
   expect scenarios.read_file("out") == expected_report
 }
 
+test "an output is known by its start, however large its numbers are" with scenarios {
+  with_tool(() => {
+    expect_replaced("0 invoices: billed 0.00, pay 0.00, hold 0.00\n1 paid invoice left out\n")
+    expect_replaced("12,000 lines on 1,500 documents, in 1,001 clusters\n")
+    most = "170{",999".repeat(11)}.99"
+    expect_replaced("1,200 invoices: billed {most}, pay {most}, hold {most}\n")
+  })
+}
+
 test "a file of any other bytes is saved over only if it's empty" (bytes: List<u8>) with scenarios {
   with_tool(() => if bytes.is_empty() { expect_replaced(bytes) } else { expect_kept(bytes) })
 }
@@ -132,6 +141,25 @@ test "a file is saved over just if its start is all of an output's" (seed: u64, 
     expect_kept(concat([start[..at], "?", output.bytes[at..]]))
     expect_kept(concat([start[..rng.below(start.size - 4)], "\n", rest]))
     expect_kept("Lab supplies\n{output}")
+  })
+}
+
+test "a file that can't be read isn't saved over" with scenarios {
+  with_tool(() => {
+    scenarios.main_host().edit_disk(disk => { disk.denied = ["orders.csv"] })
+    result = run_command("others.csv -o orders.csv")
+    expect result.exit_code == 2 and result.stderr.contains("orders.csv")
+  })
+}
+
+test "a file that's made while the papers are being read isn't saved over" with scenarios {
+  with_tool(() => {
+    tool = scenarios.start_command("-o a.csv")
+    expect tool.wait_for_exit(1s) is none
+    write_file("a.csv", orders)
+    tool.type_text(others)
+    tool.close_input()
+    expect tool.wait_for_exit(1s) == 2 and scenarios.read_file("a.csv") == orders
   })
 }
 

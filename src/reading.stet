@@ -24,12 +24,6 @@ pub fn read_into(edit papers: Paperwork, text: Str, needs_prices: Bool = false) 
   }
 }
 
-// Whether a text begins with the columns that papers must have, whatever its rows are like.
-pub fn has_heading(text: Str) -> Bool {
-  _ = read_heading(text) catch _ { return false }
-  true
-}
-
 fn read_heading(text: Str) -> csv.Reader {
   var reader = csv.named_reader(text, csv.guess_separator(text))
   reader.rename_columns(name => tidy(name).lower_ascii().replace(" ", "_"))

@@ -802,3 +802,102 @@ test "goods that a paid invoice covered aren't paid for again on a new one" with
 
     """)
 }
+
+test "a duplicate of a paid invoice stays held when other goods await their bill" with scenarios {
+  rows = """
+    order,PO-1,gloves,10,4.00,,,
+    delivery,DN-1,gloves,10,,PO-1,,
+    invoice,INV-1,gloves,10,4.00,PO-1,,yes
+    invoice,INV-2,gloves,10,4.00,PO-1,DN-1,
+    order,PO-2,gloves,10,4.00,,,
+    delivery,DN-2,gloves,10,,,,
+    """
+  expect_marked("--pay", rows, """
+    1 invoice: billed 40.00, pay 0.00, hold 40.00
+    1 paid invoice left out
+
+    INV-2: billed 40.00, pay 0.00, hold 40.00
+      line 1, gloves: hold 40.00 for 10 on PO-1 line 1 that INV-1 line 1 may have paid for
+
+    """)
+}
+
+test "an order that's shipped and billed twice isn't paid twice" with scenarios {
+  rows = """
+    order,PO-1,gloves,10,4.00,,,
+    order,PO-1,tips,5,9.00,,,
+    delivery,DN-1,gloves,10,,,,
+    delivery,DN-1,tips,5,,,,
+    invoice,INV-1,gloves,10,4.00,PO-1,DN-1,yes
+    invoice,INV-1,tips,5,9.00,,DN-1,yes
+    delivery,DN-2,gloves,10,,PO-1,,
+    delivery,DN-2,tips,5,,PO-1,,
+    invoice,INV-2,gloves,10,4.00,PO-1,DN-2,
+    invoice,INV-2,tips,5,9.00,PO-1,DN-2,
+    """
+  expect_marked("--pay", rows, """
+    1 invoice: billed 85.00, pay 0.00, hold 85.00
+    1 paid invoice left out
+
+    INV-2: billed 85.00, pay 0.00, hold 85.00
+      line 1, gloves: hold 40.00 for 10 on PO-1 line 1 that INV-1 line 1 may have paid for
+      line 2, tips: hold 45.00 for 5 on PO-1 line 2 that INV-1 line 2 may have paid for
+
+    """)
+}
+
+test "an order that's paid for isn't paid again under another delivery note" with scenarios {
+  rows = """
+    order,PO-1,gloves,10,4.00,,,
+    order,PO-1,masks,10,4.00,,,
+    order,PO-1,tape,20,2.00,,,
+    delivery,DN-1,gloves,10,,PO-1,,
+    delivery,DN-1,masks,6,,PO-1,,
+    delivery,DN-1,tape,6,,PO-1,,
+    invoice,INV-1,gloves,10,4.00,PO-1,DN-01,yes
+    invoice,INV-1,masks,10,4.00,PO-1,DN-1,yes
+    invoice,INV-1,tape,10,2.00,,DN-1,yes
+    delivery,DN-2,masks,4,,PO-1,,
+    delivery,DN-2,tape,14,,PO-1,,
+    invoice,INV-2,gloves,10,4.00,PO-1,DN-1,
+    invoice,INV-2,masks,4,4.00,PO-1,DN-2,
+    invoice,INV-2,tape,14,2.00,PO-1,DN-2,
+    """
+  expect_marked("--pay", rows, """
+    1 invoice: billed 84.00, pay 20.00, hold 64.00
+    1 paid invoice left out
+
+    INV-2: billed 84.00, pay 20.00, hold 64.00
+      line 1, gloves: hold 40.00 for 10 on PO-1 line 1 that INV-1 line 1 may have paid for
+      line 2, masks: hold 16.00 for 4 on PO-1 line 2 that INV-1 line 2 may have paid for
+      line 3, tape: pay 20.00 for 10 on PO-1 line 3 (stated)
+      line 3, tape: hold 8.00 for 4 on PO-1 line 3 that INV-1 line 3 may have paid for
+
+    """)
+}
+
+test "a paid invoice that's short holds nothing of another order's" with scenarios {
+  rows = """
+    order,PO-1,gloves,10,4.00,,,
+    order,PO-1,tips,5,9.00,,,
+    delivery,DN-1,gloves,6,,PO-1,,
+    delivery,DN-1,tips,3,,PO-1,,
+    invoice,INV-1,gloves,10,5.00,PO-1,,yes
+    invoice,INV-1,tips,5,9.00,,DN-1,yes
+    order,PO-2,gloves,10,5.00,,,
+    order,PO-2,tips,5,9.00,,,
+    delivery,DN-2,gloves,10,,PO-2,,
+    delivery,DN-2,tips,5,,PO-2,,
+    invoice,INV-2,gloves,10,5.00,PO-2,DN-2,
+    invoice,INV-2,tips,5,9.00,PO-2,DN-2,
+    """
+  expect_marked("--pay", rows, """
+    1 invoice: billed 95.00, pay 95.00, hold 0.00
+    1 paid invoice left out
+
+    INV-2: billed 95.00, pay 95.00, hold 0.00
+      line 1, gloves: pay 50.00 for 10 on PO-2 line 1 (stated)
+      line 2, tips: pay 45.00 for 5 on PO-2 line 2 (stated)
+
+    """)
+}

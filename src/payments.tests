@@ -56,7 +56,7 @@ test "paying week by week never pays for more units than were ordered and delive
     for week in 0..5 {
       units = 1 + rng.below(4)
       references = ["A,D", "A,", ",D", ","][rng.below(4)]
-      date = ["", "2027-01-01", "2027-01-09"][rng.below(3)]
+      date = some_date(edit rng)
       rows.add("invoice,I{week},pen,{units},{references},,{date},4\n")
       if outcome(marked(rows, paid)) != "pay {units * 4}.00, hold 0.00" { continue }
       paid.push("I{week}")
@@ -64,5 +64,34 @@ test "paying week by week never pays for more units than were ordered and delive
     }
 
     expect spent <= min(ordered, delivered)
+  }
+}
+
+fn some_date(edit rng: random.Rng) -> Text { ["", "2027-01-01", "2027-01-09"][rng.below(3)] }
+
+// Notes may leave out their order. An invoice names its own, and perhaps a note that hasn't come.
+// She pays an invoice if nothing on it is held, and now and then in advance.
+test "she's never told to pay for more of an order than is left to pay for" (seed: u64) {
+  var rng = random.new(seed)
+  for _ in 0..10 {
+    var unpaid = List.filled_by(2, _ => 1 + rng.below(4)), paid = List<Text>(), rows = ""
+    for order, units in unpaid { rows.add("order,O{order},pen,{units},,,,,4\n") }
+    for week in 0..8 {
+      (order, units, date) = (rng.below(2), 1 + rng.below(3), some_date(edit rng))
+      if rng.below(2) == 0 {
+        named = if rng.below(2) == 0 { "O{order}" } else { "" }
+        rows.add("delivery,D{order}-{rng.below(2)},pen,{units},{named},,,,\n")
+        continue
+      }
+
+      note = if rng.below(2) == 0 { "D{order}-{rng.below(2)}" } else { "" }
+      rows.add("invoice,I{week},pen,{units},O{order},{note},,{date},4\n")
+      is_due = outcome(marked(rows, paid)) == "pay {units * 4}.00, hold 0.00"
+      expect not is_due or units <= unpaid[order]
+      if is_due or rng.below(4) == 0 {
+        paid.push("I{week}")
+        unpaid[order] -= units
+      }
+    }
   }
 }

@@ -58,8 +58,8 @@ test "a paid line may have had the units that another paid line has now" {
   expect held("{rows}\ninvoice,P,pen,1,,D;E\ninvoice,Q,pen,1,,D") == "1 of I on A for P"
 }
 
-// The rest is a slow model, written from README.md's rule. It starts from the links, and finds room
-// for one unit at a time.
+// The rest is a slow model, written from README.md's rule. It starts from the links, and tries
+// every way to count single units toward the paid lines.
 type Arrival { order: Size, delivery: Size, invoice: Size? }
 
 // Returns each unit that was both ordered and delivered.
@@ -91,20 +91,72 @@ fn may_have_had(ledger: Ledger, paid_line: Size, unit: Arrival) -> Bool {
   of_delivery.is_empty() and (of_order.is_empty() or of_order.has(true) or is_guess)
 }
 
-// One unit that a paid line bills, and the unit that it's counted for.
-type Seat { line: Size, unit: Arrival? = none }
+fn is_own_order(lines: [Line], line: Line, order: Line) -> Bool {
+  if not says(line, order).is_empty() { return says(line, order).has(true) }
+  notes = lines.filter(note => {
+    note.kind() == :delivery
+      and (says(line, note).has(true) or (note.item == line.item and says(note, line).has(true)))
+  })
 
-fn find_seat(ledger: Ledger, edit seats: List<Seat>, unit: Arrival, edit tried: Set<Size>) -> Bool {
-  for at in 0..seats.size {
-    if tried.has(at) or not may_have_had(ledger, seats[at].line, unit) { continue }
-    tried.add(at)
-    before = seats[at].unit
-    if before is some(other) and not find_seat(ledger, edit seats, other, edit tried) { continue }
-    seats[at].unit = unit
-    return true
+  for rows in [notes.filter(note => note.item == line.item), notes] {
+    said = rows.flat_map(note => says(note, order))
+    if not said.is_empty() { return said.has(true) }
   }
 
-  false
+  true
+}
+
+// How well a unit suits a paid line, or none if it can't count toward it.
+fn suitability(ledger: Ledger, units: [Arrival], paid_line: Size, unit: Arrival) -> Int? {
+  lines = ledger.papers.lines
+  (line, order) = (lines[paid_line], lines[unit.order])
+  is_in_order = units.count(each => each.invoice == paid_line) == line.quantity
+  if is_in_order and unit.invoice == paid_line { return 1 }
+  is_own = order.item == line.item and is_own_order(lines, line, order)
+  if not (may_have_had(ledger, paid_line, unit) or (is_own and not is_in_order)) { return none }
+  if is_own { 1 } else { 0 }
+}
+
+// One way to count the units so far. `spared` says of each whether no unpaid invoice lost it.
+type Count { units: Int = 0, own: Int = 0, spared: List<Bool> = [] }
+
+fn Count.merit(self) -> (Int, Int, Int, List<Bool>) {
+  (@units, @own, @spared.count(is_spared => is_spared), @spared)
+}
+
+fn keep_best(edit best: Map<List<Int>, Count>, left: List<Int>, count: Count) {
+  if best.get(left) is some(known) and known.merit() >= count.merit() { return }
+  best[left] = count
+}
+
+// The oldest units must come first.
+fn best_count(ledger: Ledger, paid_lines: [Size], units: [Arrival]) -> Count {
+  // It keeps the best count for each list of what the paid lines have left to count.
+  var best = Map<List<Int>, Count>()
+  best[paid_lines.map(line => Int(ledger.papers.lines[line].quantity))] = Count {}
+  for unit in units {
+    is_due = unit.invoice is some(line) and not paid_lines.has(line)
+    suits = paid_lines.map(line => suitability(ledger, units, line, unit))
+    var next = Map<List<Int>, Count>()
+    for left, count in best {
+      keep_best(edit next, left, Count { ..count, spared: count.spared + [true] })
+      for payer, wanted in left {
+        suit = suits[payer] else continue
+        if wanted == 0 { continue }
+        var fewer = copy left
+        fewer[payer] -= 1
+        keep_best(edit next, fewer, Count {
+          units: count.units + 1,
+          own: count.own + suit,
+          spared: count.spared + [not is_due],
+        })
+      }
+    }
+
+    best = next
+  }
+
+  best.values().max_by(count => count.merit()) else panic("counting nothing is one way")
 }
 
 test "just the units that the slow model gives to paid invoices are repeats" (seed: u64) {
@@ -113,33 +165,23 @@ test "just the units that the slow model gives to paid invoices are repeats" (se
     paid = some_invoices(edit rng)
     papers = papers_of(marked(priced_rows(edit rng), paid))
     ledger = matched(papers)
-    var seats = List<Seat>()
-    for at, line in papers.lines {
-      if paid.has(papers.document_name(at)) { seats.grow_by(line.quantity, Seat { line: at }) }
-    }
-
-    // A unit that has a seat keeps one, so those that aren't due go first, and then the newest.
-    newest_last = arrivals(ledger).sorted_by(unit => {
+    paid_lines = papers.documents.filter(each => paid.has(each.number)).flat_map(each => each.lines)
+    units = arrivals(ledger).sorted_by(unit => {
       (age(papers, unit.invoice else unit.delivery), age(papers, unit.order))
     })
 
     var expected = List<Arrival>()
-    for takes_due in [false, true] {
-      for unit in newest_last.reversed() {
-        is_unpaid = unit.invoice is some(line) and not paid.has(papers.document_name(line))
-        if is_unpaid != takes_due { continue }
-        var tried = Set<Size>()
-        if find_seat(ledger, edit seats, unit, edit tried) and is_unpaid { expected.push(unit) }
-      }
+    for at, is_spared in best_count(ledger, paid_lines, units).spared {
+      if not is_spared { expected.push(units[at]) }
     }
 
     var found = List<(Size?, Size)>()
     for repeat in repeats_in(papers) {
       found.grow_by(repeat.units, (repeat.invoice, repeat.order))
-      expect paid.has(papers.document_name(repeat.paid_line))
-      expect newest_last.any(unit => {
+      expect paid_lines.has(repeat.paid_line)
+      expect units.any(unit => {
         (unit.invoice, unit.order) == (some(repeat.invoice), repeat.order)
-          and may_have_had(ledger, repeat.paid_line, unit)
+          and suitability(ledger, units, repeat.paid_line, unit) is not none
       })
     }
 

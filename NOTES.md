@@ -1,14 +1,7 @@
 # Notes
 
 ## Open questions
-- A new invoice, such as a duplicate, can take the units that a paid one was paid for. Listing it
-  "as usual" would pay for them twice, so rule 10 wins and they're held. The papers don't say what a
-  payment was for, so this goes by what the paid line's references allow. Is that right when you
-  knowingly paid for missing goods, on an invoice with no references? It holds as many units of a
-  later invoice for that item, until you give the paid line a reference that rules them out.
-- A paid invoice bills 10 on DN-1, which brought 6. The other 4 come on DN-2, and a new invoice bills
-  them. Should they be held? For now they're paid, since the paid invoice names only DN-1, and its
-  shortfall shows only in the picture and the report. Adding DN-2 to its references holds them.
+None.
 
 ## Rules that must always hold
 1. Each line's linked and unmatched units add up exactly to its quantity. A delivery line adds up on
@@ -31,6 +24,8 @@
     without that column.
 14. Marking an invoice paid never changes a link or a stub.
 15. Saving never destroys a file that doesn't begin as this program's output does.
+16. Units that count toward a paid line are never paid again, and units are held in that way only
+    for a paid line of the same item.
 
 ## Other rules
 - A line whose reference can't be met hangs as a stub, and isn't matched elsewhere.
@@ -80,3 +75,10 @@
 - A paid invoice keeps its stubs and remarks in the picture, and its `paid` is never red.
 - Units that a paid invoice may have paid for have no pay row, and their line keeps any remark on
   its price. They still count toward whether the pay row for the rest of their order says `inferred`.
+- If I knowingly pay for missing goods on a line with no references, as many units of a later
+  invoice for that item are held, until I give the paid line an `order_ref` that rules them out.
+- A paid line's delivery notes are those that it names, or whose row for its item names it. A link
+  alone doesn't count. The orders on their rows for its item are its own, or if there are none,
+  those on the other rows that it names. An order that names the line isn't thereby its own.
+- A paid line that isn't short and bills no surplus keeps its units, unless it can leave them to
+  another paid line and take others that its references allow. It then prefers its own orders too.

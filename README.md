@@ -100,15 +100,21 @@ Paid invoices are matched like any others, so no link or stub changes, and nor d
 the picture, one ends with `paid` in place of any pay and hold, whether or not it has prices.
 
 **One exception guards against paying twice.** A new invoice, such as a duplicate, can take the units
-that a paid one was paid for, and leave that one short or with a surplus. So all that a paid line
-bills is counted against units that were ordered and delivered, as far as its references allow. An
-order that's only a guess rules none out. It takes as few as it can from unpaid invoices, from the
-newest invoice line and order line first. Those are held in full, in the picture too:
+that a paid one was paid for. So all that a paid line bills is counted against units that were
+ordered and delivered, and any that it takes from unpaid invoices are held in full, in the picture
+too:
 
       line 1, gloves: hold 40.00 for 10 on PO-1 line 1 that INV-1 line 1 may have paid for
 
-If the paid line was for other goods, give it a `delivery_ref` that says so. Nothing is held in this
-way unless a paid invoice bills units of that item that never arrived or weren't ordered.
+A paid line's *own orders* are those it names, or else those its delivery notes name, or else any.
+If it's short or bills a surplus, all that it bills counts against these units, in turn:
+
+1. Units that were delivered for its own orders, whichever note brought them.
+2. Other units that its references allow. An order that's only a guess rules none out.
+
+Within each step it takes as few as it can from unpaid invoices, from the newest invoice line and
+order line first. Nothing of an item is held in this way unless one of its paid lines is short or
+bills a surplus. If the paid line was for other goods, give it an `order_ref` that says so.
 
 This doesn't catch every repeat (see REVIEWS.md), so look over the picture's stubs and remarks before
 you pay.

@@ -27,6 +27,10 @@ fn Score.minus<n>(self, other: Score<n>) -> Score<n> {
 
 fn zero<n>() -> Score<n> { Score { goals: [0; n] } }
 
+pub fn point_if(is_met: Bool) -> Int {
+  if is_met { 1 } else { 0 }
+}
+
 pub data Share { demand: Size, supply: Size, units: Int }
 
 pub spec fn given_to(shares: [Share], demand: Int) -> Int {

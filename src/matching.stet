@@ -2,7 +2,7 @@
 part proofs/matching_units, proofs/matching_priority
 
 import time
-import ./allocation { Score, Share, given_to, taken_from }
+import ./allocation { Score, Share, given_to, point_if, taken_from }
 import ./chains {
   Chain, Lot, Rank, accounts_for, can_link, is_used_up, kind_on, put_references_first, serve_first,
   units_through,
@@ -83,7 +83,7 @@ pub fn find_lots(papers: Paperwork) -> List<Lot> {
   lots
 }
 
-fn positions_by_item(lines: [Line]) -> Map<Text, List<Size>> {
+pub fn positions_by_item(lines: [Line]) -> Map<Text, List<Size>> {
   claim every line in lines { result.has(line.item) }
   claim every item, positions in result { lists_item(positions, lines, item) }
 
@@ -440,10 +440,6 @@ fn Matcher.score(self, before: Chain, pass: Pass, partner: Size, is_favored: Boo
       point_if(@lines[left].quantity == @lines[right].quantity and @are_near(left, right)),
     ],
   }
-}
-
-fn point_if(is_met: Bool) -> Int {
-  if is_met { 1 } else { 0 }
 }
 
 table points_for(agreement: Relation) -> Int {

@@ -1,9 +1,10 @@
 // Finds the units on unpaid invoices that a paid one may have paid for already. Links take no
 // notice of payments, so a new invoice can take a paid one's units and leave it short.
-import ./allocation { Score }
+import ./allocation { Score, point_if }
 import ./chains { Chain, Lot }
-import ./paperwork { Line, Paperwork }
-import ./references { relation }
+import ./matching
+import ./paperwork { DocumentKey, Line, Paperwork }
+import ./references { refers_to, relation }
 import ./tracing { Dashes, seniority }
 
 // Some of the units that an unpaid invoice line bills from an order line count toward `paid_line`.
@@ -20,9 +21,12 @@ pub fn find(papers: Paperwork, traced: [Lot], dashes: Dashes) -> List<Repeat> {
   lots_by_item = traced
     .filter(lot => lot.chain.order is not none)
     .group_by(lot => lines[lot.chain.delivery].item)
+  lines_by_item = matching.positions_by_item(lines)
   var repeats = List<Repeat>()
   for item, paid_lines in paid.sorted().group_by(line => lines[line].item) {
-    repeats.append(find_for_item(papers, paid_lines, lots_by_item.get(item) else [], dashes))
+    ordered = lots_by_item.get(item) else continue
+    item_lines = lines_by_item.get(item) else panic("the paid lines are for it")
+    repeats.append(find_for_item(papers, item_lines, paid_lines, ordered, dashes))
   }
 
   repeats
@@ -31,6 +35,7 @@ pub fn find(papers: Paperwork, traced: [Lot], dashes: Dashes) -> List<Repeat> {
 // `ordered` holds the item's units that were both ordered and delivered.
 fn find_for_item(
   papers: Paperwork,
+  item_lines: [Size],
   paid_lines: [Size],
   ordered: [Lot],
   dashes: Dashes,
@@ -42,20 +47,32 @@ fn find_for_item(
     .filter(lot => is_due(papers, lot.chain))
     .sorted_by(lot => (seniority(papers, lot.chain.invoice), seniority(papers, lot.chain.order)))
   others = ordered.filter(lot => not is_due(papers, lot.chain))
-  covered = others.sum(lot => if lot.chain.invoice is none { 0 } else { lot.units })
-  if due.is_empty() or covered == paid_lines.sum(line => Int(lines[line].quantity)) { return [] }
+  billed = others.group_by(lot => lot.chain.invoice)
+  in_doubt = paid_lines.map(line => is_in_doubt(lines[line], billed.get(line) else []))
+  if due.is_empty() or not in_doubt.has(true) { return [] }
 
-  // The goals are to place every unit that was paid for, to take what's due last and from the
-  // newest invoice first, and to leave each paid line its own units.
   lots = due + others
+  is_own = paid_lines.map(line => {
+    own = OwnOrders(papers, lines[line], item_lines)
+    lots.map(lot => lot.chain.order is some(order) and own.has(lines[order]))
+  })
+
+  // The goals are to place every unit that was paid for, to keep to its own orders, to take what's
+  // due last and from the newest invoice first, and to leave each paid line its linked units. A
+  // line that isn't in doubt keeps to its own orders too, or one that is could push it off them and
+  // so free a duplicate.
   shares = allocation.allocate(
     paid_lines.map(line => Int(lines[line].quantity)),
     lots.map(lot => lot.units),
     (payer, at) => {
       chain = lots[at].chain
-      if chain.invoice == paid_lines[payer] { return Score { goals: [1, due.size, 1] } }
-      if not could_be_for(chain, lines[paid_lines[payer]], lines, dashes) { return none }
-      Score { goals: [1, min(at, due.size), 0] }
+      is_linked = chain.invoice == paid_lines[payer]
+      if is_linked and not in_doubt[payer] { return Score { goals: [1, 1, due.size, 1] } }
+      is_allowed = is_linked
+        or (in_doubt[payer] and is_own[payer][at])
+        or could_be_for(chain, lines[paid_lines[payer]], lines, dashes)
+      if not is_allowed { return none }
+      Score { goals: [1, point_if(is_own[payer][at]), min(at, due.size), point_if(is_linked)] }
     },
   )
 
@@ -67,6 +84,42 @@ fn find_for_item(
   }
 
   totals.map((key, units) => Repeat { invoice: key.0, order: key.1, paid_line: key.2, units })
+}
+
+// Whether a paid line is short or bills a surplus. `billed` has its units that were ordered.
+fn is_in_doubt(line: Line, billed: [Lot]) -> Bool { billed.sum(lot => lot.units) < line.quantity }
+
+// Whole orders and single order lines. If it's empty, any order is the paid line's own.
+type OwnOrders { named: Set<(DocumentKey, Int?)> }
+
+// They're the orders that the line names, or else those that its delivery notes name.
+fn OwnOrders.new(papers: Paperwork, paid: Line, item_lines: [Size]) -> OwnOrders {
+  lines = papers.lines
+  if refers_to(paid, :order) { return OwnOrders { named: Set.of(orders_named_by(paid)) } }
+
+  for_item = orders_on_notes(paid, item_lines, lines)
+  if not for_item.is_empty() { return OwnOrders { named: for_item } }
+
+  notes = paid.references.filter_map(reference => papers.find_document(reference.document))
+  note_lines = notes.flat_map(note => papers.documents[note].lines)
+  OwnOrders { named: orders_on_notes(paid, note_lines, lines) }
+}
+
+fn OwnOrders.has(self, order: Line) -> Bool {
+  @named.is_empty()
+    or @named.has((order.document, none))
+    or @named.has((order.document, order.number))
+}
+
+fn orders_on_notes(paid: Line, among: [Size], lines: [Line]) -> Set<(DocumentKey, Int?)> {
+  notes = among.filter(at => lines[at].kind() == :delivery and relation(lines[at], paid) == :named)
+  Set.of(notes.flat_map(at => orders_named_by(lines[at])))
+}
+
+fn orders_named_by(line: Line) -> List<(DocumentKey, Int?)> {
+  line.references
+    .filter(reference => reference.document.kind == :order)
+    .map(reference => (reference.document, reference.line_number))
 }
 
 fn is_due(papers: Paperwork, chain: Chain) -> Bool {

@@ -1,6 +1,5 @@
 import random
 import ./ledger { Ledger }
-import ./matching
 import ./samples { marked, matched, papers_of, priced_rows, some_invoices }
 import ./tracing_model { age, billed_units, says }
 
@@ -39,11 +38,11 @@ test "the newest invoice's units are the ones that are held" {
     == "1 of J on A for P, 5 of I on A for P"
 }
 
-test "a shortfall isn't set against goods that its references rule out" {
+test "a shortfall is set against its own order's goods on any note, and not another's" {
   short = "order,A,pen,20\norder,B,pen,5\ndelivery,D,pen,6,A"
   expect held("{short}\ninvoice,P,pen,10,A\ndelivery,E,pen,5,B\ninvoice,I,pen,5,B,E") == ""
   later = "delivery,E,pen,5,A\ninvoice,I,pen,5,A,E"
-  expect held("{short}\ninvoice,P,pen,10,A,D\n{later}") == ""
+  expect held("{short}\ninvoice,P,pen,10,A,D\n{later}") == "4 of I on A for P"
   expect held("{short}\ninvoice,P,pen,10,A\n{later}") == "4 of I on A for P"
 }
 
@@ -54,8 +53,34 @@ test "goods that are only guessed to be for another order may be a paid invoice'
 }
 
 test "a paid line may have had the units that another paid line has now" {
-  rows = "order,A,pen,2\ndelivery,D,pen,1,A\ndelivery,E,pen,1,A\ninvoice,I,pen,1,,E"
-  expect held("{rows}\ninvoice,P,pen,1,,D;E\ninvoice,Q,pen,1,,D") == "1 of I on A for P"
+  rows = "order,A,pen,2\norder,B,pen,1\ndelivery,D,pen,1,A\ninvoice,I,pen,1,,E\n"
+    + "invoice,P,pen,1,,D;E\ninvoice,Q,pen,1,,D"
+  expect held("{rows}\ndelivery,E,pen,1,B") == "1 of I on B for P"
+  expect held("{rows}\ndelivery,E,pen,1,A") == "1 of I on A for Q"
+}
+
+test "a paid line isn't pushed off its own order to free a duplicate" {
+  rows = "order,A,pen,2\ndelivery,D,pen,2,A\norder,B,pen,1\ndelivery,E,pen,1"
+  expect held("{rows}\ninvoice,P,pen,1,A\ninvoice,Q,pen,1,A\ninvoice,I,pen,1,A,D")
+    == "1 of I on A for Q"
+}
+
+test "own orders are those that the line names, or else its notes' orders, or else any" {
+  rows = """
+    order,A,pen,1
+    order,B,pen,1
+    delivery,E,pen,1,A
+    delivery,F,pen,1,B
+    invoice,I,pen,1,A,E
+    invoice,J,pen,1,B,F
+    """
+  (on_a, on_b) = ("1 of I on A for P", "1 of J on B for P")
+  expect held("{rows}\ninvoice,P,pen,2,B,D\ndelivery,D,pen,0,A") == on_b
+  expect held("{rows}\ninvoice,P,pen,2,A line 2,D") == ""
+  expect held("{rows}\ninvoice,P,pen,2,,D\ndelivery,D,pen,0,A\ndelivery,D,ink,1,B") == on_a
+  expect held("{rows}\ninvoice,P,pen,2,,D\ndelivery,D,ink,1,B") == on_b
+  expect held("{rows}\ninvoice,P,pen,2,,X\ndelivery,D,pen,0,A,,P") == on_a
+  expect held("{rows}\ninvoice,P,pen,2,,D\ndelivery,D,pen,0") == "{on_a}, {on_b}"
 }
 
 // The rest is a slow model, written from README.md's rule. It starts from the links, and tries

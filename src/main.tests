@@ -901,3 +901,21 @@ test "a paid invoice that's short holds nothing of another order's" with scenari
 
     """)
 }
+
+test "the dearer order's price isn't paid twice" with scenarios {
+  rows = """
+    order,PO-1,gloves,10,5.00,,,
+    order,PO-2,gloves,10,4.00,,,
+    delivery,DN-1,gloves,20,,PO-1; PO-2,,
+    invoice,INV-1,gloves,10,5.00,,DN-1,yes
+    invoice,INV-2,gloves,10,5.00,PO-1,DN-1,
+    """
+  expect_marked("--pay", rows, """
+    1 invoice: billed 50.00, pay 0.00, hold 50.00
+    1 paid invoice left out
+
+    INV-2: billed 50.00, pay 0.00, hold 50.00
+      line 1, gloves: hold 50.00 for 10 on PO-1 line 1 that INV-1 line 1 may have paid for
+
+    """)
+}

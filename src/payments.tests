@@ -95,3 +95,28 @@ test "she's never told to pay for more of an order than is left to pay for" (see
     }
   }
 }
+
+// An invoice charges some order's price, and may not say which. She pays it if nothing is held.
+test "paying week by week never costs more than the orders do" (seed: u64) {
+  var rng = random.new(seed)
+  for _ in 0..10 {
+    prices = List.filled_by(3, _ => 3 + rng.below(3))
+    var rows = "delivery,D,pen,6,O0;O1;O2,,,,\n", paid = List<Text>(), left = 0
+    for order, price in prices {
+      units = 1 + rng.below(2)
+      rows.add("order,O{order},pen,{units},,,,,{price}\n")
+      left += units * price
+    }
+
+    for week in 0..8 {
+      (order, units) = (rng.below(3), 1 + rng.below(2))
+      references = ["O{order},D", "O{order},", ",D", ","][rng.below(4)]
+      rows.add("invoice,I{week},pen,{units},{references},,{some_date(edit rng)},{prices[order]}\n")
+      if outcome(marked(rows, paid)) != "pay {units * prices[order]}.00, hold 0.00" { continue }
+      paid.push("I{week}")
+      left -= units * prices[order]
+    }
+
+    expect left >= 0
+  }
+}

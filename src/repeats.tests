@@ -131,22 +131,30 @@ fn is_own_order(lines: [Line], line: Line, order: Line) -> Bool {
   true
 }
 
-// How well a unit suits a paid line, or none if it can't count toward it.
-fn suitability(ledger: Ledger, units: [Arrival], paid_line: Size, unit: Arrival) -> Int? {
+fn is_dear_enough(order: Line, line: Line) -> Bool {
+  (some(agreed), some(charged)) = (order.price, line.price) else return true
+  agreed >= charged
+}
+
+type Suitability = own_at_its_price | own | other
+
+// It's none if the unit can't count toward the paid line.
+fn suitability(ledger: Ledger, units: [Arrival], paid_line: Size, unit: Arrival) -> Suitability? {
   lines = ledger.papers.lines
   (line, order) = (lines[paid_line], lines[unit.order])
-  is_in_order = units.count(each => each.invoice == paid_line) == line.quantity
-  if is_in_order and unit.invoice == paid_line { return 1 }
+  is_in_order = line.quantity
+    == units.count(each => each.invoice == paid_line and is_dear_enough(lines[each.order], line))
+  if is_in_order and unit.invoice == paid_line { return :own_at_its_price }
   is_own = order.item == line.item and is_own_order(lines, line, order)
   if not (may_have_had(ledger, paid_line, unit) or (is_own and not is_in_order)) { return none }
-  if is_own { 1 } else { 0 }
+  if not is_own { :other } else if is_dear_enough(order, line) { :own_at_its_price } else { :own }
 }
 
 // One way to count the units so far. `spared` says of each whether no unpaid invoice lost it.
-type Count { units: Int = 0, own: Int = 0, spared: List<Bool> = [] }
+type Count { units: Int = 0, own: Int = 0, at_price: Int = 0, spared: List<Bool> = [] }
 
-fn Count.merit(self) -> (Int, Int, Int, List<Bool>) {
-  (@units, @own, @spared.count(is_spared => is_spared), @spared)
+fn Count.merit(self) -> (Int, Int, Int, Int, List<Bool>) {
+  (@units, @own, @at_price, @spared.count(is_spared => is_spared), @spared)
 }
 
 fn keep_best(edit best: Map<List<Int>, Count>, left: List<Int>, count: Count) {
@@ -172,7 +180,8 @@ fn best_count(ledger: Ledger, paid_lines: [Size], units: [Arrival]) -> Count {
         fewer[payer] -= 1
         keep_best(edit next, fewer, Count {
           units: count.units + 1,
-          own: count.own + suit,
+          own: count.own + if suit == :other { 0 } else { 1 },
+          at_price: count.at_price + if suit == :own_at_its_price { 1 } else { 0 },
           spared: count.spared + [not is_due],
         })
       }

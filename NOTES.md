@@ -1,7 +1,12 @@
 # Notes
 
 ## Open questions
-None.
+- Your rule for paid lines leaves rule 10 with gaps from one week to the next, which README.md lists
+  as its limits. They can cost money for good once you've paid invoices for more of an order than it
+  has. Say that a note brings one unit each for orders at 5.00, 4.00 and 3.00. An invoice for 2 at
+  4.00 names the second order, and you pay it, partly on the first. An invoice for the first is then
+  paid its 5.00, which makes 13.00 on orders of 12.00. Should a paid line prefer units at its price
+  outside its own orders too? For now it doesn't, as you asked.
 
 ## Rules that must always hold
 1. Each line's linked and unmatched units add up exactly to its quantity. A delivery line adds up on
@@ -80,5 +85,8 @@ None.
 - A paid line's delivery notes are those that it names, or whose row for its item names it. A link
   alone doesn't count. The orders on their rows for its item are its own, or if there are none,
   those on the other rows that it names. An order that names the line isn't thereby its own.
-- A paid line that isn't short and bills no surplus keeps its units, unless it can leave them to
-  another paid line and take others that its references allow. It then prefers its own orders too.
+- A paid line that isn't short, bills no surplus and doesn't overcharge keeps its units, unless it
+  can leave them to another paid line and take others that its references allow. It then prefers
+  its own orders and its price too. A paid line with no price never overcharges.
+- Where paid lines compete, as many of their units as possible are counted. Then as many as possible
+  go to their own orders, and then at their prices.

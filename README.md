@@ -107,17 +107,31 @@ too:
       line 1, gloves: hold 40.00 for 10 on PO-1 line 1 that INV-1 line 1 may have paid for
 
 A paid line's *own orders* are those it names, or else those its delivery notes name, or else any.
-If it's short or bills a surplus, all that it bills counts against these units, in turn:
+If it's short, bills a surplus or overcharges, all that it bills counts against these units, in turn:
 
-1. Units that were delivered for its own orders, whichever note brought them.
-2. Other units that its references allow. An order that's only a guess rules none out.
+1. Units that were delivered for its own orders, whichever note brought them, and whose order price
+   is at least its own, or is missing.
+2. The rest of the units that were delivered for its own orders.
+3. Other units that its references allow. An order that's only a guess rules none out.
 
 Within each step it takes as few as it can from unpaid invoices, from the newest invoice line and
-order line first. Nothing of an item is held in this way unless one of its paid lines is short or
-bills a surplus. If the paid line was for other goods, give it an `order_ref` that says so.
+order line first. Nothing of an item is held in this way unless one of its paid lines is short, bills
+a surplus or overcharges.
 
-This doesn't catch every repeat (see REVIEWS.md), so look over the picture's stubs and remarks before
-you pay.
+The papers don't say what a payment was for, so **this rule has limits:**
+- It can hold an honest invoice. If you knowingly paid for missing goods, a surplus or an overcharge,
+  that may count against a later invoice for the item. With no order named by the line or its notes,
+  that can be any order's. Give the paid line an `order_ref` that says what it was for.
+- It can miss a repeat that only moves a paid line to other goods, at its price or more. That line
+  then looks in order, and nothing is held until those goods are billed too.
+- It can miss one in the same way while the paid line's own orders have delivered units that no
+  invoice bills, since those are taken first.
+- It trusts the orders that a paid line names, even if you paid it on another. What paid lines bill
+  beyond those orders counts against other goods at any price, or against none if its references
+  rule them out. So a dearer price, or a unit, can then be paid twice.
+- It knows only the invoices that are in the papers and marked `yes`, and no part payments.
+
+So look over the picture's stubs and remarks before you pay.
 
 ### Whose units are whose
 Where a delivery line has several links on a side, or a surplus, the links alone don't say which

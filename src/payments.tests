@@ -97,26 +97,38 @@ test "she's never told to pay for more of an order than is left to pay for" (see
 }
 
 // An invoice charges some order's price, and may not say which. She pays it if nothing is held.
-test "paying week by week never costs more than the orders do" (seed: u64) {
+test "paying week by week costs no more than the orders do, unless one is overbilled" (seed: u64) {
   var rng = random.new(seed)
   for _ in 0..10 {
     prices = List.filled_by(3, _ => 3 + rng.below(3))
-    var rows = "delivery,D,pen,6,O0;O1;O2,,,,\n", paid = List<Text>(), left = 0
+    ordered = List.filled_by(3, _ => 1 + rng.below(2))
+    var rows = "delivery,D,pen,6,O0;O1;O2,,,,\n", money_left = 0, units_left = ordered.sum()
     for order, price in prices {
-      units = 1 + rng.below(2)
-      rows.add("order,O{order},pen,{units},,,,,{price}\n")
-      left += units * price
+      rows.add("order,O{order},pen,{ordered[order]},,,,,{price}\n")
+      money_left += ordered[order] * price
     }
 
+    var paid = List<Text>(), unnamed = copy ordered
     for week in 0..8 {
       (order, units) = (rng.below(3), 1 + rng.below(2))
       references = ["O{order},D", "O{order},", ",D", ","][rng.below(4)]
       rows.add("invoice,I{week},pen,{units},{references},,{some_date(edit rng)},{prices[order]}\n")
       if outcome(marked(rows, paid)) != "pay {units * prices[order]}.00, hold 0.00" { continue }
       paid.push("I{week}")
-      left -= units * prices[order]
+      money_left -= units * prices[order]
+      units_left -= units
+      if references.starts_with("O") { unnamed[order] -= units }
     }
 
-    expect left >= 0
+    expect (units_left >= 0 and money_left >= 0) or unnamed.any(units => units < 0)
   }
+}
+
+// This is a limit that README.md gives. P names B, and may have been paid for A's unit too.
+test "what a paid line bills beyond its own orders counts at any price, or not at all" {
+  rows = "order,A,pen,1,,,,,5\norder,B,pen,1,,,,,4\ndelivery,D,pen,3,A;B;C"
+  last = "invoice,I,pen,1,A,D,,,5"
+  expect outcome("{rows}\norder,C,pen,1,,,,,3\ninvoice,P,pen,2,B,D,,,4,yes\n{last}")
+    == "pay 5.00, hold 0.00"
+  expect outcome("{rows}\ninvoice,P,pen,2,B,,,,4,yes\n{last}") == "pay 5.00, hold 0.00"
 }

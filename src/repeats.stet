@@ -1,5 +1,6 @@
 // Finds the units on unpaid invoices that a paid one may have paid for already. Links take no
-// notice of payments, so a new invoice can take a paid one's units and leave it short.
+// notice of payments, so a new invoice can take a paid one's units and leave it short, or on a
+// cheaper order.
 import ./allocation { Score, point_if }
 import ./chains { Chain, Lot }
 import ./matching
@@ -48,31 +49,38 @@ fn find_for_item(
     .sorted_by(lot => (seniority(papers, lot.chain.invoice), seniority(papers, lot.chain.order)))
   others = ordered.filter(lot => not is_due(papers, lot.chain))
   billed = others.group_by(lot => lot.chain.invoice)
-  in_doubt = paid_lines.map(line => is_in_doubt(lines[line], billed.get(line) else []))
+  in_doubt = paid_lines.map(line => is_in_doubt(lines[line], billed.get(line) else [], lines))
   if due.is_empty() or not in_doubt.has(true) { return [] }
 
   lots = due + others
-  is_own = paid_lines.map(line => {
+  are_own = paid_lines.map(line => {
     own = OwnOrders(papers, lines[line], item_lines)
     lots.map(lot => lot.chain.order is some(order) and own.has(lines[order]))
   })
 
-  // The goals are to place every unit that was paid for, to keep to its own orders, to take what's
-  // due last and from the newest invoice first, and to leave each paid line its linked units. A
-  // line that isn't in doubt keeps to its own orders too, or one that is could push it off them and
-  // so free a duplicate.
+  // The goals are to place every unit that was paid for, to keep to its own orders, and among them
+  // to its price, to take what's due last and from the newest invoice first, and to leave each paid
+  // line its linked units. A line that isn't in doubt has the same goals, or one that is could push
+  // it off its orders and so free a duplicate.
   shares = allocation.allocate(
     paid_lines.map(line => Int(lines[line].quantity)),
     lots.map(lot => lot.units),
     (payer, at) => {
-      chain = lots[at].chain
+      (paid, chain, is_own) = (lines[paid_lines[payer]], lots[at].chain, are_own[payer][at])
       is_linked = chain.invoice == paid_lines[payer]
-      if is_linked and not in_doubt[payer] { return Score { goals: [1, 1, due.size, 1] } }
-      is_allowed = is_linked
-        or (in_doubt[payer] and is_own[payer][at])
-        or could_be_for(chain, lines[paid_lines[payer]], lines, dashes)
+      if is_linked and not in_doubt[payer] { return Score { goals: [1, 1, 1, due.size, 1] } }
+      is_allowed =
+        is_linked or (in_doubt[payer] and is_own) or could_be_for(chain, paid, lines, dashes)
       if not is_allowed { return none }
-      Score { goals: [1, point_if(is_own[payer][at]), min(at, due.size), point_if(is_linked)] }
+      Score {
+        goals: [
+          1,
+          point_if(is_own),
+          point_if(is_own and covers_price(chain, paid, lines)),
+          min(at, due.size),
+          point_if(is_linked),
+        ],
+      }
     },
   )
 
@@ -86,8 +94,18 @@ fn find_for_item(
   totals.map((key, units) => Repeat { invoice: key.0, order: key.1, paid_line: key.2, units })
 }
 
-// Whether a paid line is short or bills a surplus. `billed` has its units that were ordered.
-fn is_in_doubt(line: Line, billed: [Lot]) -> Bool { billed.sum(lot => lot.units) < line.quantity }
+// Whether a paid line is short, bills a surplus or overcharges. `billed` has its ordered units.
+fn is_in_doubt(paid: Line, billed: [Lot], lines: [Line]) -> Bool {
+  billed.sum(lot => lot.units) < paid.quantity
+    or billed.any(lot => not covers_price(lot.chain, paid, lines))
+}
+
+// Whether a chain's order price is at least an invoice line's, or either is missing.
+fn covers_price(chain: Chain, invoice: Line, lines: [Line]) -> Bool {
+  order = chain.order else return false
+  (some(agreed), some(charged)) = (lines[order].price, invoice.price) else return true
+  agreed >= charged
+}
 
 // Whole orders and single order lines. If it's empty, any order is the paid line's own.
 type OwnOrders { named: Set<(DocumentKey, Int?)> }

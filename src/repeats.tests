@@ -83,6 +83,19 @@ test "own orders are those that the line names, or else its notes' orders, or el
   expect held("{rows}\ninvoice,P,pen,2,,D\ndelivery,D,pen,0") == "{on_a}, {on_b}"
 }
 
+test "a paid line takes its own orders' units at its price first, and no other's for that" {
+  (price, expected) = each(("5", "1 of I on A for P"), ("", "1 of I on A for P"), ("4.99", ""))
+  rows = """
+    order,A,pen,1,,,,,{price}
+    order,B,pen,1,,,,,4
+    delivery,D,pen,2,A;B
+    invoice,I,pen,1,A,D,,,5
+    """
+  expect held("{rows}\ninvoice,P,pen,1,,D,,,5") == expected
+  expect held("{rows}\ninvoice,P,pen,1,B,D,,,5") == ""
+  expect held("{rows}\ninvoice,P,pen,1,,D") == ""
+}
+
 // The rest is a slow model, written from README.md's rule. It starts from the links, and tries
 // every way to count single units toward the paid lines.
 type Arrival { order: Size, delivery: Size, invoice: Size? }

@@ -183,17 +183,17 @@ src/payments.stet for the money, and src/statement.stet for the statement's firs
   exactly to that.
 - You only pay for units that are linked from an order line for their item, through a delivery line.
   All invoices together never pay for more units than those links carry, so none is paid for twice.
-- Each such unit is paid at the lower of the invoice's price and the order's, or at the invoice's if
-  the order line has none.
+- Each unit that you pay for is paid at the lower of the invoice's price and the order's, or at the
+  invoice's if the order line has none.
 - Every other billed unit is held in full, because it's in a red stub, is a delivery's surplus, or
-  was counted toward a paid invoice.
+  was counted toward a line for the same item on a paid invoice.
+- So if an item has no paid line, every billed unit of it that's linked from an order line is paid.
 - The statement lists each invoice that isn't paid once, and counts the others as left out. Its first
   line's amounts are exactly the sums of those listed.
 
-**Not proved: that you never overpay from one week to the next.** That's the rule, but nothing is
-proved about which units count toward a paid invoice. The proofs would hold if none did, or if all
-did and you were told to pay nothing. REVIEWS.md shows three ways in which a statement overpays
-today, once an earlier invoice is marked paid.
+**Not proved: that you never overpay from one week to the next.** For an item that has a paid line,
+nothing is proved about which of its units count toward that line. The proofs would hold if none
+did, or if all did. The rule for it also has limits, which "Paid invoices" lists.
 
 **Checked as it runs:** other indexes, lookups and sums, such as those of the searches for links
 and for whose units are whose. One that failed would stop the program before any output. That none
@@ -205,7 +205,8 @@ fails, and that the searches end, is only tested.
 - That `-o` replaces only an empty file or an earlier output. It looks just before it saves.
 - Reading prices, writing amounts, and that prices never change a link or a stub.
 - Reading `paid`, that it never changes a link, a stub or the report, and that a `no` changes nothing.
-- Which units count toward a paid invoice. That's compared with a slow model on generated papers.
+- Which units count toward a paid invoice. That's compared with a slow model on generated papers,
+  and tried on generated weeks of paying.
 - Whose units are whose, including that none goes over a dashed link against a reference, and which
   pay rows say `inferred`. The whole statement is compared with a slow model on generated papers.
 - The choice among stated links where references allow several, and which guesses are made, if any.

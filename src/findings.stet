@@ -58,6 +58,17 @@ pub fn Findings.new(papers: Paperwork) -> Findings {
     }
   }
 
+  // Units are held as paid for already only for a paid line of the same item.
+  claim every at, line in papers.lines {
+    payments.repeats_are_founded(result.payments[at], line.item, papers)
+  }
+
+  // So if an item has no paid line, every billed unit that was ordered and delivered gets paid.
+  claim every at, line in papers.lines {
+    payments.is_paid_in_full(result.payments[at])
+      or any paid: Size { papers.has_paid(paid, line.item) }
+  }
+
   // Every unit of a red stub is held.
   claim every at, entry in result.payments {
     if entry is some(payment) {
@@ -69,6 +80,13 @@ pub fn Findings.new(papers: Paperwork) -> Findings {
   ledger = linking.to_ledger(papers, lots)
   proof tracing.lots_follow_their_links(lots, ledger.links, papers.lines)
   payments_by_line = payments.by_line(ledger, lots)
+  prove every at, line in papers.lines {
+    payments.is_paid_in_full(payments_by_line[at])
+      or any paid: Size { papers.has_paid(paid, line.item) }
+  } by {
+    payments.only_paid_items_are_held(payments_by_line[at], line.item, papers)
+  }
+
   remarks_by_document = remarks.by_document(papers, lots, payments_by_line)
   Findings {
     ledger,

@@ -128,6 +128,12 @@ pub fn Paperwork.document_of(self, line: Size) -> Size {
   @document_by_key.get(@lines[line].document) else panic("every line was added to a document")
 }
 
+// The line at this position is for the item, and is on a paid invoice.
+pub spec fn Paperwork.has_paid(self, at: Size, item: Str) -> Bool {
+  @lines.get(at)?.item == item
+    and any document in @documents { document.paid == true and document.lines.has(at) }
+}
+
 pub fn Paperwork.find_document(self, key: DocumentKey) -> Size? { try @document_by_key.get(key) }
 
 pub fn Paperwork.find_line(self, key: DocumentKey, number: Int) -> Size? {

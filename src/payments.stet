@@ -4,7 +4,7 @@ part proofs/payments
 import ./chains { Lot }
 import ./ledger { Ledger, linked_on_right }
 import ./money { Amount, Price, cost, written }
-import ./paperwork { Line, Quantity }
+import ./paperwork { Line, Paperwork, Quantity }
 import ./repeats { Repeat }
 import ./tracing { Dashes, Leg, units_on }
 
@@ -101,6 +101,14 @@ pub spec fn units_paid(payments: [Payment?], order: Size) -> Int {
   payments.sum(entry => if entry is some(payment) { units_drawn(payment.draws, order) } else { 0 })
 }
 
+// Each repeat is for a paid line of the same item.
+pub spec fn repeats_are_founded(entry: Payment?, item: Str, papers: Paperwork) -> Bool {
+  payment = entry else return true
+  every draw in payment.draws {
+    every repeat in draw.repeats { papers.has_paid(repeat.paid_line, item) }
+  }
+}
+
 // Returns a payment for each invoice line that has a price, and none for every other line.
 pub fn by_line(ledger: Ledger, lots: [Lot]) -> List<Payment?> {
   proved require chains.fit(lots, ledger.papers.lines)
@@ -118,6 +126,10 @@ pub fn by_line(ledger: Ledger, lots: [Lot]) -> List<Payment?> {
     if line.document.kind == :order { units_paid(result, at) <= linked_on_right(ledger.links, at) }
   }
 
+  claim every at, line in ledger.papers.lines {
+    repeats_are_founded(result[at], line.item, ledger.papers)
+  }
+
   lines = ledger.papers.lines
   if lines.all(line => line.billed_price() is none) { return List.filled(lines.size, none) }
 
@@ -131,6 +143,10 @@ pub fn by_line(ledger: Ledger, lots: [Lot]) -> List<Payment?> {
     invariant payments.size == at
     invariant every done, entry in payments { is_for(entry, lines[done], lines) }
     invariant every done, entry in payments { follows_lots(entry, done, traced) }
+    invariant every done, entry in payments {
+      repeats_are_founded(entry, lines[done].item, ledger.papers)
+    }
+
     invariant every done, entry in payments {
       if entry is some(payment) {
         payment.never_arrived == ledger.lacking(done, :never_arrived)
@@ -161,11 +177,21 @@ fn settle(line: Line, lots: [Lot], repeated: [Repeat], lines: [Line], dashes: Da
       and every order: Size { units_drawn(payment.draws, order) == units_from(lots, order) }
   }
 
+  claim if result is some(payment) {
+    every draw in payment.draws {
+      every repeat in draw.repeats { repeated.has(repeat) }
+    }
+  }
+
   price = try line.billed_price()
   var draws = Map<Size, Draw>(), not_ordered = 0
   for at, lot in lots {
     invariant every order, draw in draws {
       draw.order == order and draw.units > 0 and draw.is_from(line.item, lines)
+    }
+
+    invariant every _, draw in draws {
+      every repeat in draw.repeats { repeated.has(repeat) }
     }
 
     invariant every order: Size {
@@ -215,6 +241,14 @@ spec fn billed_on(entry: Payment?) -> Int {
 
 spec fn due_on(entry: Payment?) -> Int {
   if entry is some(payment) { payment.draws.sum(draw => due(draw, payment.price)) } else { 0 }
+}
+
+// Every unit that was ordered and delivered is paid for, at the lower of its two prices.
+pub spec fn is_paid_in_full(entry: Payment?) -> Bool {
+  payment = entry else return true
+  due_on(entry) == payment.draws.sum(draw => {
+    draw.units * min(payment.price, draw.order_price else payment.price)
+  })
 }
 
 // Adds up some lines, such as a document's. It's none unless each of them has a payment.

@@ -11,22 +11,34 @@ import ./tracing { Dashes, seniority }
 // Some of the units that an unpaid invoice line bills from an order line count toward `paid_line`.
 pub data Repeat { invoice: Size, order: Size, paid_line: Size, units: Size }
 
-// `traced` is what tracing.trace returns. The repeats are in the order of their paid lines.
+pub spec fn Repeat.is_founded(self, papers: Paperwork) -> Bool {
+  papers.lines.get(@invoice) is some(line) and papers.has_paid(@paid_line, line.item)
+}
+
+// `traced` is what tracing.trace returns. An item's repeats go in the order of their paid lines.
 pub fn find(papers: Paperwork, traced: [Lot], dashes: Dashes) -> List<Repeat> {
-  proved require every lot in traced { lot.units > 0 }
+  proved require every lot in traced { lot.units > 0 and lot.chain.is_sound(papers.lines) }
+  claim every repeat in result { repeat.is_founded(papers) }
 
   lines = papers.lines
-  paid = papers.documents.filter(document => document.is_paid()).flat_map(each => each.lines)
+  paid =
+    Set.of(papers.documents.filter(document => document.is_paid()).flat_map(each => each.lines))
   if paid.is_empty() { return [] }
+  prove every line in paid {
+    any document in papers.documents { document.paid == true and document.lines.has(line) }
+  }
 
   lots_by_item = traced
     .filter(lot => lot.chain.order is not none)
     .group_by(lot => lines[lot.chain.delivery].item)
-  lines_by_item = matching.positions_by_item(lines)
   var repeats = List<Repeat>()
-  for item, paid_lines in paid.sorted().group_by(line => lines[line].item) {
+  for item, item_lines in matching.positions_by_item(lines) {
+    invariant every repeat in repeats { repeat.is_founded(papers) }
+
+    paid_lines = item_lines.filter(line => paid.has(line))
     ordered = lots_by_item.get(item) else continue
-    item_lines = lines_by_item.get(item) else panic("the paid lines are for it")
+    prove every line in paid_lines { papers.has_paid(line, item) }
+    prove every lot in ordered { lines.get(lot.chain.delivery)?.item == item }
     repeats.append(find_for_item(papers, item_lines, paid_lines, ordered, dashes))
   }
 
@@ -41,7 +53,12 @@ fn find_for_item(
   ordered: [Lot],
   dashes: Dashes,
 ) -> List<Repeat> {
-  proved require every lot in ordered { lot.units > 0 }
+  proved require every lot in ordered { lot.units > 0 and lot.chain.is_sound(papers.lines) }
+  proved require every lot in ordered {
+    every line in paid_lines { papers.has_paid(line, papers.lines[lot.chain.delivery].item) }
+  }
+
+  claim every repeat in result { repeat.is_founded(papers) }
 
   lines = papers.lines
   due = ordered
@@ -86,6 +103,10 @@ fn find_for_item(
 
   var totals = Map<(Size, Size, Size), Int>()
   for share in shares {
+    invariant every key, _ in totals {
+      key.0 < lines.size and papers.has_paid(key.2, lines[key.0].item)
+    }
+
     chain = due.get(share.supply)?.chain else continue
     (some(invoice), some(order)) = (chain.invoice, chain.order) else panic("it's due on an order")
     totals.get_or_insert((invoice, order, paid_lines[share.demand]), 0) += share.units

@@ -1,4 +1,5 @@
-// The proof that no order line is paid for more units than were delivered for it.
+// The proofs that no order line is paid for more units than were delivered for it, and that those
+// units are only held for a paid line.
 part of payments
 
 spec fn units_from(lots: [Lot], order: Size?) -> Int {
@@ -31,5 +32,21 @@ proof fn billed_lots_add_up(lots: [Lot], billed: [Lot], invoice: Size) {
   claim billed.sum(lot => lot.units) == units_on(lots, Leg { side: :right, partner: invoice })
   claim every order: Size? {
     units_from(billed, order) == units_between(lots, order, invoice)
+  }
+}
+
+pub proof fn only_paid_items_are_held(entry: Payment?, item: Str, papers: Paperwork) {
+  require repeats_are_founded(entry, item, papers)
+  claim is_paid_in_full(entry) or any paid: Size { papers.has_paid(paid, item) }
+
+  if entry is some(payment) {
+    if payment.draws.first_where(draw => draw.repeats.size > 0) is some(draw) {
+      prove papers.has_paid(draw.repeats[0].paid_line, item)
+    } else {
+      prove every draw in payment.draws {
+        due(draw, payment.price)
+          == draw.units * min(payment.price, draw.order_price else payment.price)
+      }
+    }
   }
 }

@@ -919,3 +919,28 @@ test "the dearer order's price isn't paid twice" with scenarios {
 
     """)
 }
+
+test "a guess doesn't push an invoice off the order that it names" with scenarios {
+  rows = """
+    order,PO-1,gloves,10,4.00,,DN-1,INV-1
+    order,PO-2,gloves,10,5.00,,,
+    delivery,DN-1,gloves,20,,,,
+    invoice,INV-2,gloves,10,5.00,PO-2,DN-1,
+    invoice,INV-3,gloves,10,5.00,,,
+    """
+  expect_output(
+    "--pay",
+    "{priced_columns},invoice_ref\n{rows}\n",
+    """
+      2 invoices: billed 100.00, pay 50.00, hold 50.00
+
+      INV-2: billed 50.00, pay 50.00, hold 0.00
+        line 1, gloves: pay 50.00 for 10 on PO-2 line 1 (stated)
+
+      INV-3: billed 50.00, pay 0.00, hold 50.00
+        line 1, gloves: hold 50.00 for 10 never arrived
+        INV-3 line 1 may be short only because of how the links were chosen, since DN-1 line 1 has units that aren't billed.
+
+      """,
+  )
+}

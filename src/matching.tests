@@ -211,6 +211,17 @@ test "a guess doesn't take the order that a delivery note and an invoice both na
     == "A =1= E; B ~1~ D; E =1= I; D: 1 not billed; I: 1 billed, never arrived"
 }
 
+test "a guess hangs before it pushes an invoice off the order that it names" {
+  expect outcome("""
+    order,A,pen,1,,D,X
+    order,B,pen,1
+    delivery,D,pen,2
+    invoice,I,pen,1,B,D
+    invoice,J,pen,1
+    """)
+    == "A =1= D; B =1= D; D =1= I; D: 1 not billed; J: 1 billed, never arrived"
+}
+
 // Moving K to E's first line would let I be tied to its second, but leave J short.
 test "an invoice stays on the line that came for its order, though moving it would tie another" {
   expect outcome("""

@@ -143,6 +143,23 @@ pub spec fn Chain.has_wrong_guess(self, lines: [Line]) -> Bool {
   }
 }
 
+// This chain's units are only guessed to be an invoice's, or hang. Yet the other chain's invoice
+// names their order and their delivery note, and there has units of no order that it names.
+pub spec fn Chain.displaces(self, other: Chain, lines: [Line]) -> Bool {
+  other.invoice is some(invoice)
+    and @would_rise(:right, :named, invoice, lines)
+    and @with_partner(:right, invoice).is_tied(:left, lines)
+    and not @is_tied(:right, lines)
+    and not other.is_tied(:left, lines)
+    and not other.is_tied(:right, lines)
+}
+
+pub spec fn displace_nothing(lots: [Lot], lines: [Line]) -> Bool {
+  every lot in lots {
+    every other in lots { not lot.chain.displaces(other.chain, lines) }
+  }
+}
+
 // If the units have no order line, this goes by the orders that their delivery line refers to.
 pub fn Chain.order_to_invoice(self, lines: [Line]) -> Relation {
   invoice = @invoice else return :open

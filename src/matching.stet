@@ -59,6 +59,9 @@ pub fn find_lots(papers: Paperwork) -> List<Lot> {
   // No guess bills one order for goods that came for another.
   claim every lot in result { not lot.chain.has_wrong_guess(papers.lines) }
 
+  // No guess takes an order's units from an invoice that names it and their delivery note.
+  claim chains.displace_nothing(result, papers.lines)
+
   matcher = Matcher(papers)
   by_item = positions_by_item(papers.lines)
   var lots = List<Lot>()

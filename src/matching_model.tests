@@ -4,7 +4,8 @@ import ./chains { Chain }
 import ./ledger { Gap, Side }
 import ./matching
 import ./paperwork { Kind, Line, Paperwork }
-import ./samples { crowded_papers, matched, messy_papers, papers_of }
+import ./tracing { Dashes }
+import ./samples { contested_papers, crowded_papers, matched, messy_papers, papers_of }
 
 fn written(line: Line, kind: Kind) -> List<Text> {
   line.references.map(each => each.as_written).filter(text => text.starts_with(kind.name))
@@ -228,6 +229,41 @@ test "with two documents of each kind, no guess takes the order that would tie a
       invoice,invoice1,pen,1,{some_of_two(:order, choices, 4)},{some_of_two(:delivery, choices, 5)}
       """
     expect not misses_a_tie(papers_of(rows))
+  }
+}
+
+// Whether `unit` has no stated invoice, though the invoice of `other` names its order and delivery
+// note, and there bills a unit that's tied to no order of its own.
+fn is_taken_from(lines: [Line], unit: Chain, other: Chain) -> Bool {
+  (some(order), some(invoice)) = (unit.order, other.invoice) else return false
+  if unit.invoice is some(taker) and tally(lines, unit, taker) != (0, 0) { return false }
+  has_its_own = match other.order {
+    some(own) => is_cited(lines[own], lines[invoice])
+    none => cite_one_order(lines[other.delivery], lines[invoice])
+  }
+
+  is_cited(lines[order], lines[invoice]) and is_direct(lines, unit, invoice) and not has_its_own
+}
+
+test "no guess takes an order's units from an invoice that names it and their note" (seed: u64) {
+  var rng = random.new(seed)
+  for _ in 0..50 {
+    papers = contested_papers(edit rng)
+    units = unit_chains(papers)
+    expect not units.any(unit => units.any(other => is_taken_from(papers.lines, unit, other)))
+  }
+}
+
+test "nor does one when a delivery line's units are paired again for paying" (seed: u64) {
+  var rng = random.new(seed)
+  for _ in 0..50 {
+    papers = contested_papers(edit rng)
+    traced = tracing.trace(papers, matching.find_lots(papers), Dashes(matched(papers).links))
+    for _, lots in traced.group_by(lot => lot.chain.delivery) {
+      expect not lots.any(
+        lot => lots.any(other => is_taken_from(papers.lines, lot.chain, other.chain))
+      )
+    }
   }
 }
 

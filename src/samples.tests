@@ -62,6 +62,29 @@ pub fn crowded_papers(edit rng: random.Rng) -> Paperwork {
   papers_of(rows)
 }
 
+// One item on a few larger deliveries, where invoices that name an order and a delivery note meet
+// others that leave one or both out.
+pub fn contested_papers(edit rng: random.Rng) -> Paperwork {
+  var rows = List<Text>()
+  counts = [2 + rng.below(2), 1 + rng.below(3), 2 + rng.below(3)]
+  for kind in Kind.all {
+    (most_units, references_in_six) = [(2, 2), (3, 1), (2, 4)][Int(kind)]
+    for number in 0..counts[Int(kind)] {
+      var row = "{kind.name},{kind.name}{number},pen,{1 + rng.below(most_units)}"
+      for other in Kind.all {
+        row.add(",")
+        if other == kind or rng.below(6) >= references_in_six { continue }
+        for _ in 0..=rng.below(2) { row.add("{other.name}{rng.below(counts[Int(other)] + 1)};") }
+      }
+
+      rows.push(row)
+    }
+  }
+
+  rng.shuffle(edit rows)
+  papers_of(rows.join("\n"))
+}
+
 // Small orders and invoices, in any order, that share a few larger deliveries. Every invoice line
 // has a price, which is its row's last cell.
 pub fn priced_rows(edit rng: random.Rng) -> Text {

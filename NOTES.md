@@ -31,10 +31,14 @@
 15. Saving never destroys a file that doesn't begin as this program's output does.
 16. Units that count toward a paid line are never paid again, and units are held in that way only
     for a paid line of the same item.
+17. A guess never takes an order's units from an invoice that names both that order and their
+    delivery note.
 
 ## Other rules
 - A line whose reference can't be met hangs as a stub, and isn't matched elsewhere.
 - Where references allow several stated links, the choice needn't make the most links solid.
+- Rule 17 also protects an invoice that the order or the delivery note names. An invoice that has all
+  its units from orders that it names, or that name it, has lost nothing.
 - A red stub that may come from the choice of links gets a remark, and that's enough. Some true
   shortfalls get it too. Amber stubs need none, so long as README.md says so.
 - An invoice that an order names may still be guessed to bill another order, since it could be a

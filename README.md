@@ -52,6 +52,8 @@ name two documents.
    the same third document, as when an invoice and a delivery note name one order.
 2. A line that has references is never guessed to belong elsewhere. An invoice that names one order
    isn't guessed to cover goods that came for another. What it can't find hangs as a stub.
+   Nor does a guess take an order's units from an invoice that names that order and their delivery
+   note. The guess hangs instead.
 3. The rest is inferred within each item. A guess prefers what suits the references on the other
    side, then dates in sequence, then an equal quantity, and then the oldest line.
 
@@ -170,6 +172,9 @@ src/payments.stet for the money, and src/statement.stet for the statement's firs
 - No link goes against a line's references, unless the line at its other end names it.
 - No guess links an invoice that names one order to goods that are linked to another. This doesn't
   cover an invoice that names no order, even if an order names it.
+- No invoice has an order's units by a guess while another, which names that order and their delivery
+  note, has units that references don't tie to an order of its own. That holds because the matcher
+  ends by withdrawing any such guess. That the other invoice then has the order is only tested.
 - The findings have just the lines that were read, and just the links that the matcher chose.
 - Each stub has the right count and kind, so an invoice line's unmatched units, and no others, are
   classed as billed but never arrived. The totals, and whether each line is classed as agreeing,

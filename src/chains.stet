@@ -143,13 +143,17 @@ pub spec fn Chain.has_wrong_guess(self, lines: [Line]) -> Bool {
   }
 }
 
-// This chain's units are only guessed to be an invoice's, or hang. Yet the other chain's invoice
-// names their order and their delivery note, and there has units of no order that it names.
+pub spec fn Chain.is_guessed(self, lines: [Line]) -> Bool {
+  @invoice is not none and not @has_rank(:right, :stated, lines)
+}
+
+// This chain's invoice is a guess. Yet the other chain's names this one's order and delivery note,
+// and there has units of no order that it names.
 pub spec fn Chain.displaces(self, other: Chain, lines: [Line]) -> Bool {
-  other.invoice is some(invoice)
-    and @would_rise(:right, :named, invoice, lines)
+  @is_guessed(lines)
+    and other.invoice is some(invoice)
+    and can_link(lines, @delivery, :right, invoice)
     and @with_partner(:right, invoice).is_tied(:left, lines)
-    and not @is_tied(:right, lines)
     and not other.is_tied(:left, lines)
     and not other.is_tied(:right, lines)
 }
@@ -176,6 +180,11 @@ pub data Evidence {
   order_to_invoice: Relation,
 }
 
+// The invoice names the delivery note and the order, and only that makes the order's link solid.
+pub fn Evidence.states_the_order(self) -> Bool {
+  @is_invoice_named and @order_to_invoice == :named and not @is_tied
+}
+
 pub fn Chain.evidence(self, side: Side, lines: [Line]) -> Evidence {
   require @partner(side) is not none
   claim result.is_named == @is_named(side, lines), result.is_tied == @is_tied(side, lines)
@@ -195,4 +204,23 @@ pub fn Chain.evidence(self, side: Side, lines: [Line]) -> Evidence {
     has_wrong_guess: order_to_invoice == :ruled_out and (is_order_guessed or not is_invoice_named),
     order_to_invoice,
   }
+}
+
+// Returns the chain's invoice, unless references tie it to the units' order.
+pub fn Chain.untied_invoice(self, lines: [Line]) -> Size? {
+  claim result == if @is_tied(:left, lines) or @is_tied(:right, lines) { none } else { @invoice }
+
+  invoice = try @invoice
+  evidence = @evidence(:right, lines)
+  if evidence.is_tied or evidence.states_the_order() { none } else { invoice }
+}
+
+// Whether the chain's invoice is a guess, though this other one names its order and delivery note.
+pub fn Chain.takes_from(self, invoice: Size, lines: [Line]) -> Bool {
+  claim result == (@is_guessed(lines) and @with_partner(:right, invoice).is_tied(:left, lines))
+
+  (some(order), some(_)) = (@order, @invoice) else return false
+  if [order, @delivery].any(at => relation(lines[at], lines[invoice]) != :named) { return false }
+  evidence = @evidence(:right, lines)
+  not evidence.is_named and not evidence.is_tied
 }

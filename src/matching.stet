@@ -4,8 +4,8 @@ part proofs/matching_units, proofs/matching_priority
 import time
 import ./allocation { Score, Share, given_to, point_if, taken_from }
 import ./chains {
-  Chain, Lot, Rank, accounts_for, can_link, is_used_up, kind_on, put_references_first, serve_first,
-  units_through,
+  Chain, Lot, Rank, accounts_for, can_link, displace_nothing, is_used_up, kind_on,
+  put_references_first, serve_first, units_through,
 }
 import ./ledger { Side }
 import ./paperwork { Kind, Line, Paperwork }
@@ -60,7 +60,7 @@ pub fn find_lots(papers: Paperwork) -> List<Lot> {
   claim every lot in result { not lot.chain.has_wrong_guess(papers.lines) }
 
   // No guess takes an order's units from an invoice that names it and their delivery note.
-  claim chains.displace_nothing(result, papers.lines)
+  claim displace_nothing(result, papers.lines)
 
   matcher = Matcher(papers)
   by_item = positions_by_item(papers.lines)
@@ -71,7 +71,7 @@ pub fn find_lots(papers: Paperwork) -> List<Lot> {
       if _rest.has(line.item) { units_through(lots, at) == 0 } else { accounts_for(lots, at, line) }
     }
 
-    invariant put_references_first(lots, papers.lines)
+    invariant put_references_first(lots, papers.lines), displace_nothing(lots, papers.lines)
     invariant every lot in lots {
       not lot.chain.has_wrong_guess(papers.lines)
         and not _rest.has(papers.lines[lot.chain.delivery].item)
@@ -115,6 +115,7 @@ fn Matcher.match_item(self, item: Str, lines: [Size]) -> List<Lot> {
   proved require lists_item(lines, @lines, item)
   claim divide(result, @lines, item), put_references_first(result, @lines)
   claim every lot in result { not lot.chain.has_wrong_guess(@lines) }
+  claim displace_nothing(result, @lines)
 
   orders = @column(item, :order, lines)
   invoices = @column(item, :invoice, lines)
@@ -125,7 +126,26 @@ fn Matcher.match_item(self, item: Str, lines: [Size]) -> List<Lot> {
   ordered = @attach(trial, :trial_orders, orders, favored: awaited)
   billed = @attach(@without_invoices(ordered), :final_invoices, invoices)
   proof named_orders_stay_first(ordered, billed, @lines)
-  @settle_orders(billed, orders)
+  @withdraw_guesses(@settle_orders(billed, orders), item)
+}
+
+// On rare papers, the final orders give a guessed invoice the units that another one names. That
+// guess then hangs. Matching again instead can take as many rounds as there are units.
+fn Matcher.withdraw_guesses(self, lots: [Lot], item: Str) -> List<Lot> {
+  proved require divide(lots, @lines, item), put_references_first(lots, @lines)
+  proved require every lot in lots { not lot.chain.has_wrong_guess(@lines) }
+  claim divide(result, @lines, item), put_references_first(result, @lines)
+  claim every lot in result { not lot.chain.has_wrong_guess(@lines) }
+  claim displace_nothing(result, @lines)
+
+  untied = lots.filter_map(lot => lot.chain.untied_invoice(@lines))
+  kept = lots.map(lot => {
+    if not untied.any(invoice => lot.chain.takes_from(invoice, @lines)) { return lot }
+    Lot { ..lot, chain: lot.chain.with_partner(:right, none) }
+  })
+
+  proof withdrawing_keeps_priority(lots, kept, @lines)
+  kept
 }
 
 // The positions of all the lines of one kind for one item, oldest first.
@@ -431,11 +451,14 @@ fn Matcher.score(self, before: Chain, pass: Pass, partner: Size, is_favored: Boo
   // A guessed order gives way to a reference, but not to make room for another guess.
   overrules_an_order = side == :right and evidence.has_wrong_guess
 
+  // Nor does an invoice give up an order that it states.
+  states_the_order = side == :right and evidence.states_the_order()
+
   (left, right) = chains.ends(before.delivery, side, partner)
   Score {
     goals: [
       named_points * point_if(evidence.is_named) + point_if(evidence.is_tied or ties_the_invoice),
-      point_if(may_tie_another) - point_if(overrules_an_order),
+      point_if(may_tie_another or states_the_order) - point_if(overrules_an_order),
       1,  // Any match is better than a stub.
       points_for(evidence.order_to_invoice),
       point_if(@is_in_sequence(left, right)),

@@ -222,6 +222,32 @@ test "a guess hangs before it pushes an invoice off the order that it names" {
     == "A =1= D; B =1= D; D =1= I; D: 1 not billed; J: 1 billed, never arrived"
 }
 
+test "nor does it push one off an order that it wouldn't keep itself" {
+  expect outcome("""
+    order,A,pen,1,,D,X
+    order,B,pen,1,,,,2027-06-01
+    order,C,pen,1
+    delivery,D,pen,2,,,,2027-01-01
+    invoice,I,pen,1,B,D
+    invoice,J,pen,1
+    """)
+    .starts_with("A =1= D; B =1= D; D =1= I; ")
+}
+
+// The last pass guesses A for J's unit, though references tie I to A and D, and it has goods for X.
+test "a guess is withdrawn if it ends up with the units that an invoice names" {
+  expect outcome("""
+    order,A,pen,3,,,I
+    delivery,D,pen,4
+    delivery,E,pen,4,X
+    invoice,K,pen,4,Y,E;D
+    invoice,I,pen,3,,E;D
+    invoice,J,pen,1,A
+    """)
+    == "A ~1~ D; A =1= D; D =2= K; D =1= I; E =2= K; E =2= I; A: 1 not delivered; "
+      + "D: 2 not ordered; D: 1 not billed; E: 4 not ordered; J: 1 billed, never arrived"
+}
+
 // Moving K to E's first line would let I be tied to its second, but leave J short.
 test "an invoice stays on the line that came for its order, though moving it would tie another" {
   expect outcome("""

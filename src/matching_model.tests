@@ -232,11 +232,12 @@ test "with two documents of each kind, no guess takes the order that would tie a
   }
 }
 
-// Whether `unit` has no stated invoice, though the invoice of `other` names its order and delivery
+// Whether `unit`'s invoice is a guess, though the invoice of `other` names its order and delivery
 // note, and there bills a unit that's tied to no order of its own.
 fn is_taken_from(lines: [Line], unit: Chain, other: Chain) -> Bool {
-  (some(order), some(invoice)) = (unit.order, other.invoice) else return false
-  if unit.invoice is some(taker) and tally(lines, unit, taker) != (0, 0) { return false }
+  (some(order), some(taker), some(invoice)) =
+    (unit.order, unit.invoice, other.invoice) else return false
+  if tally(lines, unit, taker) != (0, 0) { return false }
   has_its_own = match other.order {
     some(own) => is_cited(lines[own], lines[invoice])
     none => cite_one_order(lines[other.delivery], lines[invoice])

@@ -243,9 +243,29 @@ proof fn items_dont_compete(earlier: [Lot], found: [Lot], lines: [Line], item: S
   }
 
   claim put_references_first(earlier + found, lines)
+  claim if displace_nothing(earlier, lines) and displace_nothing(found, lines) {
+    displace_nothing(earlier + found, lines)
+  }
 
   other_items_are_untouched(found, lines, item)
   prove every at: Size {
     if at < lines.size and lines[at].item == item { units_through(earlier, at) == 0 }
+  }
+}
+
+// An invoice that's only a guess plays no part in any rank.
+proof fn withdrawing_keeps_priority(lots: [Lot], kept: [Lot], lines: [Line]) {
+  require put_references_first(lots, lines), kept.size == lots.size
+  require every lot in lots { lot.units > 0 and lot.chain.is_sound(lines) }
+  require every at, lot in lots {
+    kept[at] == lot
+      or (kept[at] == Lot { ..lot, chain: lot.chain.with_partner(:right, none) }
+        and not lot.chain.has_rank(:right, :stated, lines))
+  }
+
+  claim put_references_first(kept, lines)
+  claim every at, line in lines {
+    units_through(kept, at) <= units_through(lots, at)
+      and (line.document.kind == :invoice or units_through(kept, at) == units_through(lots, at))
   }
 }

@@ -180,10 +180,8 @@ pub data Evidence {
   order_to_invoice: Relation,
 }
 
-// The invoice names the delivery note and the order, and only that makes the order's link solid.
-pub fn Evidence.states_the_order(self) -> Bool {
-  @is_invoice_named and @order_to_invoice == :named and not @is_tied
-}
+// The invoice names both the delivery note and the order.
+pub fn Evidence.states_the_order(self) -> Bool { @is_invoice_named and @order_to_invoice == :named }
 
 pub fn Chain.evidence(self, side: Side, lines: [Line]) -> Evidence {
   require @partner(side) is not none

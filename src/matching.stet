@@ -452,7 +452,7 @@ fn Matcher.score(self, before: Chain, pass: Pass, partner: Size, is_favored: Boo
   overrules_an_order = side == :right and evidence.has_wrong_guess
 
   // Nor does an invoice give up an order that it states.
-  states_the_order = side == :right and evidence.states_the_order()
+  states_the_order = pass == :final_invoices and evidence.states_the_order()
 
   (left, right) = chains.ends(before.delivery, side, partner)
   Score {

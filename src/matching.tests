@@ -263,3 +263,22 @@ test "an invoice stays on the line that came for its order, though moving it wou
     """)
     == "A/1 ~5~ D; A/2 =1= E/2; B ~6~ E/1; D ~5~ I; E/1 ~6~ J; E/2 =1= K"
 }
+
+// Moving I to D's second line would make that order solid too, but leave K short.
+test "an invoice that has its own order isn't moved to state a guessed one" {
+  expect outcome("""
+    order,A,pen,5
+    order,A,pen,7
+    order,A,pen,5
+    order,B,pen,8
+    delivery,D,pen,5,A
+    delivery,D,pen,5
+    delivery,D,pen,8
+    delivery,E,pen,7
+    invoice,I,pen,5,A,D
+    invoice,J,pen,7,A
+    invoice,J,pen,5,,D
+    invoice,K,pen,8,B
+    """)
+    == "A/1 =5= D/1; A/2 ~7~ E; A/3 ~5~ D/2; B ~8~ D/3; D/1 =5= I; D/2 =5= J/2; D/3 ~8~ K; E ~7~ J/1"
+}

@@ -140,8 +140,9 @@ Where a delivery line has several links on a side, or a surplus, the links alone
 order a billed unit came from. These rules do, each as far as the ones before it allow:
 
 1. References between invoices and orders decide first. As many units as possible go between an
-   invoice line and an order line where one names the other. Then as few as possible go against a
-   reference, so an invoice that names one order takes a surplus before another order's units.
+   invoice line and an order line where one names the other, and first where a reference joins one
+   of them to the delivery line too. Then as few as possible go against a reference, so an invoice
+   that names one order takes a surplus before another order's units.
 2. The delivery line's ordered units are billed before its surplus.
 3. The oldest invoice line is served first, from the oldest order line first. Undated lines count as
    the newest, and lines of one date go in the order given.
@@ -212,8 +213,9 @@ fails, and that the searches end, is only tested.
 - Reading `paid`, that it never changes a link, a stub or the report, and that a `no` changes nothing.
 - Which units count toward a paid invoice. That's compared with a slow model on generated papers,
   and tried on generated weeks of paying.
-- Whose units are whose, including that none goes over a dashed link against a reference, and which
-  pay rows say `inferred`. The whole statement is compared with a slow model on generated papers.
+- Whose units are whose, including that none goes over a dashed link against a reference, that
+  no guess takes an order from an invoice that states it, and which pay rows say `inferred`. The
+  whole statement is compared with a slow model on generated papers.
 - The choice among stated links where references allow several, and which guesses are made, if any.
   The matcher is compared with slow models on generated papers. It may not make the most links
   solid, or leave the fewest stubs (see NOTES.md).

@@ -217,8 +217,15 @@ pub fn Chain.untied_invoice(self, lines: [Line]) -> Size? {
 pub fn Chain.takes_from(self, invoice: Size, lines: [Line]) -> Bool {
   claim result == (@is_guessed(lines) and @with_partner(:right, invoice).is_tied(:left, lines))
 
-  (some(order), some(_)) = (@order, @invoice) else return false
-  if [order, @delivery].any(at => relation(lines[at], lines[invoice]) != :named) { return false }
+  order = @order else return false
+  [order, @delivery].all(at => relation(lines[at], lines[invoice]) == :named)
+    and @has_guessed_invoice(lines)
+}
+
+pub fn Chain.has_guessed_invoice(self, lines: [Line]) -> Bool {
+  claim result == @is_guessed(lines)
+
+  if @invoice is none { return false }
   evidence = @evidence(:right, lines)
   not evidence.is_named and not evidence.is_tied
 }

@@ -150,15 +150,17 @@ pub fn seniority(papers: Paperwork, partner: Size?) -> (Int, Int) {
   (time.days_between(time.date(Moment.epoch()), date), line)
 }
 
-// The goals are to place every unit, to let no guess contradict a reference, to follow references,
-// to go against none, and to bill what was ordered. The matcher's lots meet the first two in full.
-fn score(chain: Chain, lines: [Line], dashes: Dashes) -> Score<5> {
+// The goals are to place every unit, to let no guess contradict a reference, to follow references
+// where the invoice isn't a guess, and then anywhere, to go against none, and to bill what was
+// ordered. The matcher's lots meet the first two in full.
+fn score(chain: Chain, lines: [Line], dashes: Dashes) -> Score<6> {
   (some(order), some(invoice)) = (chain.order, chain.invoice)
-    else return Score { goals: [1, 0, 0, 0, 0] }
+    else return Score { goals: [1, 0, 0, 0, 0, 0] }
   match relation(lines[order], lines[invoice]) {
-    :named => Score { goals: [1, 0, 1, 0, 1] }
-    :open => Score { goals: [1, 0, 0, 0, 1] }
-    :ruled_out if dashes.are_on(chain) => Score { goals: [1, -1, 0, -1, 1] }
-    :ruled_out => Score { goals: [1, 0, 0, -1, 1] }
+    :named if chain.has_guessed_invoice(lines) => Score { goals: [1, 0, 0, 1, 0, 1] }
+    :named => Score { goals: [1, 0, 1, 1, 0, 1] }
+    :open => Score { goals: [1, 0, 0, 0, 0, 1] }
+    :ruled_out if dashes.are_on(chain) => Score { goals: [1, -1, 0, 0, -1, 1] }
+    :ruled_out => Score { goals: [1, 0, 0, 0, -1, 1] }
   }
 }

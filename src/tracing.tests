@@ -41,6 +41,14 @@ test "an invoice that names one order takes a surplus before another order's uni
   expect sources("{with_surplus}\ninvoice,I,pen,17,A,D") == "I - 5, I A 10, I B 2"
 }
 
+test "an older guess doesn't take the order from an invoice that names it and the delivery note" {
+  invoices = "invoice,I,pen,1,A\ninvoice,J,pen,1,A,D"
+  expect sources("order,A,pen,1\ndelivery,D,pen,2\n{invoices}") == "I - 1, J A 1"
+
+  // Here references state both links, so age decides.
+  expect sources("order,A,pen,1\ndelivery,D,pen,2,A\n{invoices}") == "I A 1, J - 1"
+}
+
 // J is older, but only I names the delivery note.
 test "an invoice isn't paid against its reference on the strength of a guess" {
   expect sources("order,B,pen,1,,D\ndelivery,D,pen,2\ninvoice,J,pen,1,A\ninvoice,I,pen,1,A,D")

@@ -43,13 +43,16 @@ pub fn age(papers: Paperwork, line: Size) -> (Text, Size) {
 
 type Way {
   is_allowed: Bool = true,
+  stated: Int = 0,
   named: Int = 0,
   crossed: Int = 0,
   ordered: Int = 0,
   sources: List<Size?> = [],
 }
 
-fn Way.merit(self) -> (Bool, Int, Int, Int) { (@is_allowed, @named, -@crossed, @ordered) }
+fn Way.merit(self) -> (Bool, Int, Int, Int, Int) {
+  (@is_allowed, @stated, @named, -@crossed, @ordered)
+}
 
 fn first_best(ledger: Ledger, delivery: Size, invoices: [Size], sources: [Size?]) -> Way {
   lines = ledger.papers.lines
@@ -64,6 +67,11 @@ fn first_best(ledger: Ledger, delivery: Size, invoices: [Size], sources: [Size?]
       way.ordered += 1
       if said.has(true) {
         way.named += 1
+        if [order, invoice].any(end => {
+          (says(lines[end], lines[delivery]) + says(lines[delivery], lines[end])).has(true)
+        }) {
+          way.stated += 1
+        }
       } else if said.has(false) {
         way.crossed += 1
         if has_dash(ledger, Unit { order, delivery, invoice }) { way.is_allowed = false }

@@ -173,9 +173,10 @@ src/payments.stet for the money, and src/statement.stet for the statement's firs
 - No link goes against a line's references, unless the line at its other end names it.
 - No guess links an invoice that names one order to goods that are linked to another. This doesn't
   cover an invoice that names no order, even if an order names it.
-- No invoice has an order's units by a guess while another, which names that order and their delivery
-  note, has units that references don't tie to an order of its own. That holds because the matcher
-  ends by withdrawing any such guess. That the other invoice then has the order is only tested.
+- The matcher never gives an invoice an order's units by a guess while another, which names that order
+  and their delivery note, has units that references don't tie to an order of its own. That holds
+  because it ends by withdrawing any such guess. That the other invoice has the order, on solid links
+  and in the statement, is only tested.
 - The findings have just the lines that were read, and just the links that the matcher chose.
 - Each stub has the right count and kind, so an invoice line's unmatched units, and no others, are
   classed as billed but never arrived. The totals, and whether each line is classed as agreeing,
@@ -218,7 +219,8 @@ fails, and that the searches end, is only tested.
   whole statement is compared with a slow model on generated papers.
 - The choice among stated links where references allow several, and which guesses are made, if any.
   The matcher is compared with slow models on generated papers. It may not make the most links
-  solid, or leave the fewest stubs (see NOTES.md).
+  solid, or leave the fewest stubs (see NOTES.md). A guess can pass over the oldest line (bug 6 in
+  REVIEWS.md).
 - The remarks, including that each invoice line that's wrongly short has one.
 - Which documents share a cluster, that no link leaves its cluster, the order of the clusters, and
   which heading a cluster with stubs gets.
@@ -232,4 +234,5 @@ Ten thousand lines for hundreds of items take under a second, and for one item a
 Hundreds of dated lines for one item are slower if they have few references and their quantities
 don't correspond. Ten thousand of those take from 15 seconds to a few minutes. Prices can
 roughly double the time. Hundreds of paid lines that are short of one item add more: up to ten
-seconds if the item has 5,000 lines, and about two minutes if it has 10,000.
+seconds if the item has 5,000 lines, and about two minutes if it has 10,000. If most of its paid lines
+overcharge too, and many have no references, allow 45 seconds and eight minutes.

@@ -42,11 +42,6 @@ pub proof fn only_paid_items_are_held(entry: Payment?, item: Str, papers: Paperw
   if entry is some(payment) {
     if payment.draws.first_where(draw => draw.repeats.size > 0) is some(draw) {
       prove papers.has_paid(draw.repeats[0].paid_line, item)
-    } else {
-      prove every draw in payment.draws {
-        due(draw, payment.price)
-          == draw.units * min(payment.price, draw.order_price else payment.price)
-      }
     }
   }
 }

@@ -117,8 +117,25 @@ test "an output is known by its start, however large its numbers are" with scena
   })
 }
 
+test "a first line that's only like an output's isn't enough" with scenarios {
+  with_tool(() => {
+    expect_kept("0 line on 0 document, in 0 cluster")
+    expect_kept("1 lines on 1 documents, in 1 clusters\n")
+    expect_kept("1 invoice: billed 1,234.50, pay 0.00, hold 1,2\n")
+    expect_kept("1 invoice: billed 1,234.50, pay 0.00, hold 1,234.5\n")
+  })
+}
+
+// Generated bytes include the program's own texts, two of which begin the output of no papers.
 test "a file of any other bytes is saved over only if it's empty" (bytes: List<u8>) with scenarios {
-  with_tool(() => if bytes.is_empty() { expect_replaced(bytes) } else { expect_kept(bytes) })
+  with_tool(() => {
+    is_output = ["--text", "--pay"].any(option => {
+      output = run_command(option, input: columns).stdout
+      bytes.cut('\n').0 == output.bytes.cut('\n').0
+    })
+
+    if bytes.is_empty() or is_output { expect_replaced(bytes) } else { expect_kept(bytes) }
+  })
 }
 
 test "a file is saved over just if its start is all of an output's" (seed: u64, rest: List<u8>)

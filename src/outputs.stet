@@ -10,8 +10,8 @@ const openings: List<List<Text>> = [
     `<svg xmlns="http://www.w0.org/0/svg" width="0" height="0" viewBox="0 0 0 0">`,
     "<title>Orders, deliveries and invoices</title>",
   ],
-  ["0 line on 0 document, in 0 cluster"],
-  ["0 invoice: billed 0, pay 0, hold 0"],
+  ["0 lines on 0 documents, in 0 clusters"],
+  ["0 invoices: billed 0.00, pay 0.00, hold 0.00"],
 ]
 
 pub fn begins_as_one(start: [u8]) -> Bool {
@@ -20,20 +20,31 @@ pub fn begins_as_one(start: [u8]) -> Bool {
   openings.any(opening => lines.strip_prefix(opening) is not none)
 }
 
-// Writes each number, such as 1,234.50, as 0, and the noun that it counts in the singular.
+// Writes each count as 0, with its noun in the plural, and each amount as 0.00.
 fn outline(line: Str) -> Text {
-  var text = "", was_in_number = false
+  var text = "", number = ""
   chars = line.char_list()
   for at, char in chars {
-    is_separator = was_in_number and char is ',' | '.' and chars.get(at + 1) is some('0'..='9')
-    is_in_number = char is '0'..='9' or is_separator
-    if not is_in_number { text.push_char(char) } else if not was_in_number { text.push('0') }
-    was_in_number = is_in_number
+    is_separator = char is ',' | '.' and chars.get(at + 1) is some('0'..='9')
+    if char is '0'..='9' or (is_separator and not number.is_empty()) {
+      number.push_char(char)
+    } else {
+      text.add("{stand_in(number)}{char}")
+      number.clear()
+    }
   }
 
+  text.add(stand_in(number))
   for noun in ["line", "document", "cluster", "invoice"] {
-    text = text.replace("0 {noun}s", "0 {noun}")
+    text = text.replace("1 {noun}", "0 {noun}s")
   }
 
   text
+}
+
+// A 1 stays for now, since its noun is in the singular.
+fn stand_in(number: Str) -> Text {
+  if number.is_empty() or number == "1" { return number }
+  decimals = number.cut('.').1 else return "0"
+  "0.{"0".repeat(decimals.size)}"
 }

@@ -126,15 +126,20 @@ test "a first line that's only like an output's isn't enough" with scenarios {
   })
 }
 
-// Generated bytes include the program's own texts, two of which begin the output of no papers.
+// A first line without its numbers and plurals.
+fn wording(bytes: [u8]) -> List<u8> {
+  bytes.cut('\n').0.filter(byte => byte.is_letter() and byte != 's')
+}
+
+// Generated bytes can be made from the program's own texts. Those that are worded as an output is
+// may well begin as one, and are left to the tests above and below.
 test "a file of any other bytes is saved over only if it's empty" (bytes: List<u8>) with scenarios {
   with_tool(() => {
-    is_output = ["--text", "--pay"].any(option => {
-      output = run_command(option, input: columns).stdout
-      bytes.cut('\n').0 == output.bytes.cut('\n').0
-    })
+    for option in ["--text", "--pay"] {
+      if wording(bytes) == wording(run_command(option, input: columns).stdout) { return }
+    }
 
-    if bytes.is_empty() or is_output { expect_replaced(bytes) } else { expect_kept(bytes) }
+    if bytes.is_empty() { expect_replaced(bytes) } else { expect_kept(bytes) }
   })
 }
 

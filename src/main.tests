@@ -501,10 +501,8 @@ test "the statement names documents as the report does, and lists what costs not
     """)
 }
 
-test "the statement can be saved, but not asked for with the report" with scenarios {
+test "the statement can't be asked for with the report" with scenarios {
   with_tool(() => {
-    expect run_command("--pay orders.csv -o out") == CommandResult {}
-    expect scenarios.read_file("out") == "0 invoices: billed 0.00, pay 0.00, hold 0.00\n"
     both = run_command("--pay --text others.csv")
     expect both.exit_code == 2 and both.stdout == "" and both.stderr.contains("not both")
   })

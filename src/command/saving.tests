@@ -4,10 +4,11 @@ import server/scenarios { CommandResult, run_command, write_file }
 import ../paperwork { Kind }
 import ./helpers { expected_report, orders, others, with_tool }
 
-fn expect_kept(contents: [u8]) {
+// With no operands, the papers come from standard input.
+fn expect_kept(contents: [u8], operands: Str = "others.csv") {
   write_file("a.csv", contents)
-  expect run_command("-o a.csv others.csv")
-    == CommandResult { exit_code: 2, stderr: "untangle: the output would replace a.csv\n" }
+  expect run_command("-o ./a.csv {operands}", input: orders)
+    == CommandResult { exit_code: 2, stderr: "untangle: the output would replace ./a.csv\n" }
   expect scenarios.read_file_bytes("a.csv") == contents
 }
 
@@ -17,13 +18,12 @@ fn expect_replaced(contents: [u8]) {
   expect scenarios.read_file("out") == expected_report
 }
 
-test "the output can be saved, but never over an input" with scenarios {
+test "the output can be saved to a new file, if its folder is there" with scenarios {
   with_tool(() => {
     expect run_command("--text orders.csv others.csv -o out") == CommandResult {}
     expect scenarios.read_file("out") == expected_report
-    expect run_command("orders.csv -o ./orders.csv")
-      == CommandResult { exit_code: 2, stderr: "untangle: the output would replace ./orders.csv\n" }
-    expect scenarios.read_file("orders.csv") == orders
+    expect run_command("--pay orders.csv -o statement") == CommandResult {}
+    expect scenarios.read_file("statement") == "0 invoices: billed 0.00, pay 0.00, hold 0.00\n"
     expect run_command("orders.csv -o nowhere/out").exit_code == 3
   })
 }
@@ -49,13 +49,8 @@ test "an output is known by its start, however large its numbers are" with scena
 
 test "papers are never saved over, wherever the input comes from" with scenarios {
   papers = each(orders, "\u{feff}Item;Kind;Quantity;Document\r\n", "{others}\nquote,\"")
-  operands = each("", "others.csv", "others.csv orders.csv")
-  with_tool(() => {
-    write_file("kept.csv", papers)
-    expect run_command("-o kept.csv {operands}", input: orders)
-      == CommandResult { exit_code: 2, stderr: "untangle: the output would replace kept.csv\n" }
-    expect scenarios.read_file("kept.csv") == papers
-  })
+  operands = each("", "others.csv", "others.csv orders.csv", "a.csv")
+  with_tool(() => expect_kept(papers, operands))
 }
 
 test "a sheet that can't be read as papers isn't saved over" with scenarios {

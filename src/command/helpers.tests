@@ -1,5 +1,5 @@
 // The tests in this folder run the real main on a simulated machine, with a file for each subject.
-import server/scenarios
+import server/scenarios { CommandResult, run_command }
 import ../main
 
 pub const orders = "kind,document,item,quantity\norder,PO-1,pen,10\n"
@@ -28,4 +28,11 @@ pub const expected_report = """
 pub fn with_tool(scene: fn()) {
   files = [("orders.csv", orders), ("others.csv", others)]
   scenarios.run(main.main, autostart: false, files: files.map(x => (x.0, x.1.bytes)), scene)
+}
+
+// The input is a whole CSV file, so that a case shows its columns and can be pasted into a shell.
+pub fn expect_output(option: Str, input: Str, expected: Str) {
+  with_tool(() => {
+    expect run_command(option, input: input) == CommandResult { stdout: expected }
+  })
 }

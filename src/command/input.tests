@@ -10,6 +10,30 @@ test "lines come from several files, or from standard input" with scenarios {
   })
 }
 
+test "a spreadsheet's export is read as it comes" with scenarios {
+  export = "\u{feff}Kind;Document;Item;Quantity;Order ref;Budget\r\nOrder;7;gloves;12.00;;B1\r\n"
+    + ";;;;;\r\nDelivery;7; gloves ;12;7;\r\nInvoice;INV-1;gloves;12.0;7;\r\n"
+  report = """
+    3 lines on 3 documents, in 1 cluster
+      0 billed, never arrived
+      0 not billed
+      0 not ordered
+      0 not delivered
+
+    Cluster 1: all quantities agree
+      gloves: 12 from order 7 line 1 to delivery note 7 line 1 (stated)
+      gloves: 12 from delivery note 7 line 1 to INV-1 line 1 (stated)
+
+    """
+  with_tool(() => {
+    write_file("export.csv", export)
+    expect run_command("export.csv --text") == CommandResult {
+      stdout: report,
+      stderr: "untangle: export.csv: ignoring these columns: budget\n",
+    }
+  })
+}
+
 test "a file isn't counted twice" with scenarios {
   with_tool(() => {
     expect run_command("orders.csv ./orders.csv")
@@ -24,6 +48,20 @@ test "a copy of a file isn't counted twice" with scenarios {
       exit_code: 1,
       stderr: "untangle: copy.csv:2: an earlier file has 6 of pen on delivery note DN-1 too. "
         + "If this is another line, give it a line number\n",
+    }
+  })
+}
+
+test "a row that's in two exports isn't counted twice" with scenarios {
+  heading = "kind,document,item,quantity,order_ref"
+  repeated = "delivery,DN-1,gloves,6,PO-1"
+  with_tool(() => {
+    write_file("november.csv", "{heading}\norder,PO-1,gloves,10,\n{repeated}\n")
+    write_file("december.csv", "{heading}\ndelivery,DN-2,gloves,4,PO-1\n{repeated}\n")
+    expect run_command("november.csv december.csv --text") == CommandResult {
+      exit_code: 1,
+      stderr: "untangle: december.csv:3: an earlier file has 6 of gloves on delivery note DN-1 "
+        + "too. If this is another line, give it a line number\n",
     }
   })
 }

@@ -263,3 +263,27 @@ test "the dearer order's price isn't paid twice" with scenarios {
 
     """)
 }
+
+test "an undated invoice is the newest, so it's held first for a paid one" with scenarios {
+  input = """
+    kind,document,date,item,quantity,unit_price,order_ref,delivery_ref,paid
+    order,PO-1,2026-11-02,gloves,20,4.00,,,
+    delivery,DN-1,2026-11-05,gloves,6,,PO-1,,
+    invoice,INV-1,2026-11-06,gloves,12,4.00,PO-1,DN-1,yes
+    delivery,DN-2,2026-11-20,gloves,14,,PO-1,,
+    invoice,INV-3,,gloves,5,4.00,PO-1,DN-2,
+    invoice,INV-2,2026-11-23,gloves,5,4.00,PO-1,DN-2,
+    """
+  expect_output("--pay", input, """
+    2 invoices: billed 40.00, pay 32.00, hold 8.00
+    1 paid invoice left out
+
+    INV-3: billed 20.00, pay 12.00, hold 8.00
+      line 1, gloves: pay 12.00 for 3 on PO-1 line 1 (stated)
+      line 1, gloves: hold 8.00 for 2 on PO-1 line 1 that INV-1 line 1 may have paid for
+
+    INV-2: billed 20.00, pay 20.00, hold 0.00
+      line 1, gloves: pay 20.00 for 5 on PO-1 line 1 (stated)
+
+    """)
+}

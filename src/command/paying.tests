@@ -182,3 +182,30 @@ test "the statement needs a price on every invoice row" with scenarios {
       == CommandResult { exit_code: 1, stderr: "untangle: others.csv:3: {message}\n" }
   })
 }
+
+test "an invoice that states the order goes before an older one only if that's a guess"
+    with scenarios {
+  input = """
+    kind,document,item,quantity,unit_price,order_ref,delivery_ref
+    order,PO-1,gloves,10,4.00,,
+    order,PO-1,tips,5,9.00,,
+    delivery,DN-1,gloves,20,,,
+    delivery,DN-1,tips,10,,PO-1,
+    invoice,INV-1,gloves,10,4.00,PO-1,
+    invoice,INV-1,tips,5,9.00,PO-1,
+    invoice,INV-2,gloves,10,4.00,PO-1,DN-1
+    invoice,INV-2,tips,5,9.00,PO-1,DN-1
+    """
+  expect_output("--pay", input, """
+    2 invoices: billed 170.00, pay 85.00, hold 85.00
+
+    INV-1: billed 85.00, pay 45.00, hold 40.00
+      line 1, gloves: hold 40.00 for 10 not ordered
+      line 2, tips: pay 45.00 for 5 on PO-1 line 2 (stated)
+
+    INV-2: billed 85.00, pay 40.00, hold 45.00
+      line 1, gloves: pay 40.00 for 10 on PO-1 line 1 (stated)
+      line 2, tips: hold 45.00 for 5 not ordered
+
+    """)
+}

@@ -1,4 +1,4 @@
-// How a reference cell is read: the words for no reference, and commas.
+// How a reference cell is read: the words for no reference, commas and line numbers.
 import random
 import server/scenarios { CommandResult, run_command, write_file }
 import ../paperwork { Kind }
@@ -167,6 +167,28 @@ test "a comma that can't be inside a number separates two references" with scena
       gloves: 10 from 101 line 1 to INV-1 line 1 (stated)
       gloves: 3 from 4103 line 1 to 102 line 1 (stated)
       gloves: 3 from 102 line 1 to INV-1 line 1 (stated)
+
+    """)
+}
+
+test "a reference can name a line by its number, in any case" with scenarios {
+  input = """
+    kind,document,line,item,quantity,unit_price,order_ref
+    order,PO-1,10,gloves,5,4.00,
+    order,PO-1,20,gloves,5,5.00,
+    delivery,DN-1,,gloves,5,,PO-1 line 20
+    invoice,INV-1,,gloves,5,5.00,po-1 Line 20
+    invoice,INV-2,,gloves,5,4.00,PO-1 line 30
+    """
+  expect_output("--pay", input, """
+    2 invoices: billed 45.00, pay 25.00, hold 20.00
+
+    INV-1: billed 25.00, pay 25.00, hold 0.00
+      line 1, gloves: pay 25.00 for 5 on PO-1 line 20 (stated)
+
+    INV-2: billed 20.00, pay 0.00, hold 20.00
+      line 1, gloves: hold 20.00 for 5 never arrived
+      INV-2 line 1 refers to order PO-1 line 30, which doesn't exist.
 
     """)
 }

@@ -62,6 +62,16 @@ test "a sheet that can't be read as papers isn't saved over" with scenarios {
   })
 }
 
+test "another program's picture isn't saved over" with scenarios {
+  logo = """
+    <svg xmlns="http://www.w3.org/2000/svg" width="90" height="60" viewBox="0 0 90 60">
+    <title>Logo</title>
+    </svg>
+
+    """
+  with_tool(() => expect_kept(logo))
+}
+
 test "a first line that's only like an output's isn't enough" with scenarios {
   with_tool(() => {
     expect_kept("0 line on 0 document, in 0 cluster")

@@ -4,8 +4,7 @@ import ./chains { Chain }
 import ./ledger { Gap, Side }
 import ./matching
 import ./paperwork { Kind, Line, Paperwork }
-import ./tracing { Dashes }
-import ./samples { contested_papers, crowded_papers, matched, messy_papers, papers_of }
+import ./samples { contested_papers, crowded_papers, matched, messy_papers, papers_of, traced_lots }
 
 fn written(line: Line, kind: Kind) -> List<Text> {
   line.references.map(each => each.as_written).filter(text => text.starts_with(kind.name))
@@ -259,8 +258,7 @@ test "nor does one when a delivery line's units are paired again for paying" (se
   var rng = random.new(seed)
   for _ in 0..50 {
     papers = contested_papers(edit rng)
-    traced = tracing.trace(papers, matching.find_lots(papers), Dashes(matched(papers).links))
-    for _, lots in traced.group_by(lot => lot.chain.delivery) {
+    for _, lots in traced_lots(papers).group_by(lot => lot.chain.delivery) {
       expect not lots.any(
         lot => lots.any(other => is_taken_from(papers.lines, lot.chain, other.chain))
       )

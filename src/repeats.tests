@@ -1,17 +1,11 @@
 import random
 import ./ledger { Ledger }
-import ./samples { marked, matched, papers_of, priced_rows, some_invoices }
+import ./samples { marked, matched, papers_of, priced_rows, repeats_in, some_invoices }
 import ./tracing_model { age, billed_units, says }
-
-fn repeats_in(papers: Paperwork) -> List<Repeat> {
-  dashes = Dashes(matched(papers).links)
-  find(papers, tracing.trace(papers, matching.find_lots(papers), dashes), dashes)
-}
 
 // The invoices P and Q are paid.
 fn held(rows: Str) -> Text {
-  padded = rows.lines().map(row => "{row}{",".repeat(8 - row.count(","))}").join("\n")
-  papers = papers_of(marked(padded, ["P", "Q"]))
+  papers = papers_of(marked(rows, ["P", "Q"]))
   texts: List<Text> = repeats_in(papers).map(repeat => {
     names = [repeat.invoice, repeat.order, repeat.paid_line].map(at => papers.document_name(at))
     "{repeat.units} of {names[0]} on {names[1]} for {names[2]}"

@@ -1,16 +1,24 @@
 // Paperwork for the tests of several modules.
 import random
+import ./chains { Lot }
 import ./clusters { Cluster }
 import ./ledger { Ledger }
 import ./linking
 import ./matching
 import ./paperwork { Kind, Paperwork }
 import ./reading
+import ./repeats { Repeat }
+import ./tracing { Dashes }
 
+const heading =
+  "kind,document,item,quantity,order_ref,delivery_ref,invoice_ref,date,unit_price,paid"
+
+fn padded(row: Str) -> Text { "{row}{",".repeat(heading.count(",") - row.count(","))}" }
+
+// A row may leave out the cells at its end.
 pub fn papers_of(rows: Str) -> Paperwork {
   var papers = Paperwork()
-  text = "kind,document,item,quantity,order_ref,delivery_ref,invoice_ref,date,unit_price,paid\n"
-    + rows.lines().map(row => "{row}{",".repeat(9 - row.count(","))}\n").join("")
+  text = "{heading}\n" + rows.lines().map(row => "{padded(row)}\n").join("")
   _ = reading.read_into(edit papers, text) catch e { panic("a bad sample: {e.message}") }
   papers
 }
@@ -116,14 +124,14 @@ pub fn priced_rows(edit rng: random.Rng) -> Text {
   rows.join("")
 }
 
-// Adds a `paid` cell to each of `priced_rows`'s rows. One row of each document in `paid` says yes.
+// Adds a `paid` cell to rows that have none. One row of each document in `paid` says yes.
 pub fn marked(rows: Str, paid: [Text]) -> Text {
   var seen = Set<Text>(), result = ""
   for row in rows.lines() {
     document = row.split(',').get(1) else panic("a row has a document")
     cell = if seen.has(document) { "" } else if paid.has(document) { "yes" } else { "no" }
     seen.add(document)
-    result.add("{row},{cell}\n")
+    result.add("{padded(row)}{cell}\n")
   }
 
   result
@@ -142,6 +150,16 @@ pub fn some_invoices(edit rng: random.Rng) -> List<Text> {
 pub fn matched(papers: Paperwork) -> Ledger {
   linking.to_ledger(papers, matching.find_lots(papers))
 }
+
+pub fn traced_lots(papers: Paperwork) -> List<Lot> {
+  tracing.trace(papers, matching.find_lots(papers), dashes_in(papers))
+}
+
+pub fn repeats_in(papers: Paperwork) -> List<Repeat> {
+  repeats.find(papers, traced_lots(papers), dashes_in(papers))
+}
+
+fn dashes_in(papers: Paperwork) -> Dashes { Dashes(matched(papers).links) }
 
 // It leaves out the remarks, which play no part in arranging a cluster.
 pub fn clusters_of(ledger: Ledger) -> List<Cluster> {

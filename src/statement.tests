@@ -3,10 +3,8 @@
 import random
 import ./ledger { Ledger }
 import ./repeats { Repeat }
-import ./matching
-import ./tracing { Dashes }
 import ./report
-import ./samples { marked, papers_of, priced_rows, some_invoices }
+import ./samples { marked, papers_of, priced_rows, repeats_in, some_invoices }
 import ./tracing_model { Unit, billed_units, has_dash }
 
 fn shown(cents: Int) -> Text { "{(cents / 100).with_commas()}.{(cents % 100).zero_pad(2)}" }
@@ -73,9 +71,7 @@ test "the statement is the slow model's, and ends each invoice with the report's
     papers = papers_of(if has_marks { marked(given, paid_invoices) } else { given })
     found = Findings(papers)
     units = billed_units(found.ledger)
-    dashes = Dashes(found.ledger.links)
-    repeated =
-      repeats.find(papers, tracing.trace(papers, matching.find_lots(papers), dashes), dashes)
+    repeated = repeats_in(papers)
     reported = report.text(found)
     var whole = Model {}
     for document in papers.documents {

@@ -1,11 +1,6 @@
 import random
-import ./matching
-import ./samples { matched, papers_of, priced_rows }
+import ./samples { matched, papers_of, priced_rows, traced_lots }
 import ./tracing_model { Unit, billed_units }
-
-fn traced_lots(papers: Paperwork) -> List<Lot> {
-  trace(papers, matching.find_lots(papers), Dashes(matched(papers).links))
-}
 
 // Lists each invoice's units and their order, which is "-" for a surplus.
 fn sources(rows: Str) -> Text {

@@ -23,26 +23,66 @@ pub fn papers_of(rows: Str) -> Paperwork {
   papers
 }
 
+type Odds { times: Int = 1, out_of: Int }
+
+fn Odds.come_up(self, edit rng: random.Rng) -> Bool { rng.below(@out_of) < @times }
+
+// How a generator fills reference cells.
+type Habits {
+  backward: Odds,           // that a cell for an earlier kind of document has references
+  forward: Odds,            // that a cell for a later kind has
+  length: Length,           // how many such a cell has
+  to_a_line: Odds? = none,  // that a reference names one line
+}
+
+// An open-ended cell gets another reference for as long as its odds keep coming up.
+type Length = up_to(Int) | open_ended
+
+// Returns a row's three reference cells. `counts` says how many numbers each kind is drawn from.
+fn Habits.cells(self, own_kind: Kind, counts: [Int], edit rng: random.Rng) -> Text {
+  cells: List<Text> = Kind.all.map(kind => {
+    if kind == own_kind { return "" }
+    odds = if Int(kind) < Int(own_kind) { @backward } else { @forward }
+    count = counts[Int(kind)]
+    var cell = ""
+    match @length {
+      :up_to(most) => if odds.come_up(edit rng) {
+        for _ in 0..=rng.below(most) { cell.add(@reference(kind, count, edit rng)) }
+      }
+      :open_ended => while odds.come_up(edit rng) { cell.add(@reference(kind, count, edit rng)) }
+    }
+
+    cell
+  })
+
+  cells.join(",")
+}
+
+fn Habits.reference(self, kind: Kind, count: Int, edit rng: random.Rng) -> Text {
+  has_line = @to_a_line is some(odds) and odds.come_up(edit rng)
+  line = if has_line { " line {1 + rng.below(2)}" } else { "" }
+  "{kind.name}{rng.below(count)}{line};"
+}
+
 // A few documents whose references are arbitrary, so that they often clash or name what isn't
 // there.
 pub fn messy_papers(edit rng: random.Rng) -> Paperwork {
+  habits = Habits {
+    backward: Odds { out_of: 2 },
+    forward: Odds { out_of: 10 },
+    length: :open_ended,
+    to_a_line: Odds { out_of: 4 },
+  }
+
   var rows = ""
   document_count = 2 + rng.below(4)
   for _ in 0..rng.below(16) {
     kind = Kind.all[rng.below(3)]
     number = rng.below(document_count)
-    rows.add("{kind.name},{kind.name}{number},item{rng.below(2)},{rng.below(5)}")
-    for other in Kind.all {
-      rows.add(",")
-      one_in = if Int(other) < Int(kind) { 2 } else { 10 }
-      while other != kind and rng.below(one_in) == 0 {
-        line = if rng.below(4) == 0 { " line {1 + rng.below(2)}" } else { "" }
-        rows.add("{other.name}{rng.below(document_count)}{line};")
-      }
-    }
-
-    if rng.below(2) == 0 { rows.add(",2027-0{1 + number}-01") }
-    rows.add("\n")
+    goods = "item{rng.below(2)},{rng.below(5)}"
+    references = habits.cells(kind, [document_count; 3], edit rng)
+    date = if rng.below(2) == 0 { "2027-0{1 + number}-01" } else { "" }
+    rows.add("{kind.name},{kind.name}{number},{goods},{references},{date}\n")
   }
 
   papers_of(rows)
@@ -50,20 +90,15 @@ pub fn messy_papers(edit rng: random.Rng) -> Paperwork {
 
 // One item on up to three documents of each kind, so that references compete for a few units.
 pub fn crowded_papers(edit rng: random.Rng) -> Paperwork {
+  habits = Habits { backward: Odds { out_of: 2 }, forward: Odds { out_of: 8 }, length: :up_to(2) }
   var rows = ""
   document_count = 2 + rng.below(2)
   for kind in Kind.all {
     for number in 0..document_count {
       if rng.below(8) == 0 { continue }
-      rows.add("{kind.name},{kind.name}{number},pen,{1 + rng.below(5) / 4}")
-      for other in Kind.all {
-        rows.add(",")
-        one_in = if Int(other) < Int(kind) { 2 } else { 8 }
-        if other == kind or rng.below(one_in) != 0 { continue }
-        for _ in 0..=rng.below(2) { rows.add("{other.name}{rng.below(document_count)};") }
-      }
-
-      rows.add("\n")
+      quantity = 1 + rng.below(5) / 4
+      references = habits.cells(kind, [document_count; 3], edit rng)
+      rows.add("{kind.name},{kind.name}{number},pen,{quantity},{references}\n")
     }
   }
 
@@ -75,17 +110,15 @@ pub fn crowded_papers(edit rng: random.Rng) -> Paperwork {
 pub fn contested_papers(edit rng: random.Rng) -> Paperwork {
   var rows = List<Text>()
   counts = [2 + rng.below(2), 1 + rng.below(3), 2 + rng.below(3)]
+  with_one_missing = counts.map(count => count + 1)
   for kind in Kind.all {
     (most_units, references_in_six) = [(2, 2), (3, 1), (2, 4)][Int(kind)]
+    odds = Odds { times: references_in_six, out_of: 6 }
+    habits = Habits { backward: odds, forward: odds, length: :up_to(2) }
     for number in 0..counts[Int(kind)] {
-      var row = "{kind.name},{kind.name}{number},pen,{1 + rng.below(most_units)}"
-      for other in Kind.all {
-        row.add(",")
-        if other == kind or rng.below(6) >= references_in_six { continue }
-        for _ in 0..=rng.below(2) { row.add("{other.name}{rng.below(counts[Int(other)] + 1)};") }
-      }
-
-      rows.push(row)
+      quantity = 1 + rng.below(most_units)
+      references = habits.cells(kind, with_one_missing, edit rng)
+      rows.push("{kind.name},{kind.name}{number},pen,{quantity},{references}")
     }
   }
 
@@ -96,6 +129,13 @@ pub fn contested_papers(edit rng: random.Rng) -> Paperwork {
 // Small orders and invoices, in any order, that share a few larger deliveries. Every invoice line
 // has a price, which is its row's last cell.
 pub fn priced_rows(edit rng: random.Rng) -> Text {
+  habits = Habits {
+    backward: Odds { out_of: 2 },
+    forward: Odds { out_of: 6 },
+    length: :up_to(3),
+    to_a_line: Odds { out_of: 6 },
+  }
+
   var rows = List<Text>()
   document_counts = [3, 1 + rng.below(2), 3]
   for kind in Kind.all {
@@ -103,19 +143,10 @@ pub fn priced_rows(edit rng: random.Rng) -> Text {
       date = ["", "2027-01-01", "2027-01-09", "2027-03-01"][rng.below(4)]
       for _ in 0..=rng.below(2) {
         quantity = rng.below(if kind == :delivery { 7 } else { 4 })
-        var row = "{kind.name},{kind.name}{number},item{rng.below(6) / 5},{quantity}"
-        for other in Kind.all {
-          row.add(",")
-          one_in = if Int(other) < Int(kind) { 2 } else { 6 }
-          if other == kind or rng.below(one_in) != 0 { continue }
-          for _ in 0..=rng.below(3) {
-            line = if rng.below(6) == 0 { " line {1 + rng.below(2)}" } else { "" }
-            row.add("{other.name}{rng.below(document_counts[Int(other)])}{line};")
-          }
-        }
-
+        goods = "item{rng.below(6) / 5},{quantity}"
+        references = habits.cells(kind, document_counts, edit rng)
         price = ["0", "3.99", "4", "4.5", ""][rng.below(if kind == :invoice { 4 } else { 5 })]
-        rows.push("{row},{date},{price}\n")
+        rows.push("{kind.name},{kind.name}{number},{goods},{references},{date},{price}\n")
       }
     }
   }

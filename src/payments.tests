@@ -45,76 +45,93 @@ test "prices never change a link or a stub" (seed: u64) {
   }
 }
 
-// Each week she adds an invoice, and pays it if nothing on it is held.
+// The buyer's papers so far, and the invoices that she has marked as paid.
+type History { rows: Text = "", paid: List<Text> = [] }
+
+fn History.add(edit self, row: Str) { @rows.add("{row}\n") }
+
+// Adds a week's invoice, with any date. She pays it if nothing on it is held, and then this is
+// true.
+fn History.receive_invoice(
+  edit self,
+  week: Int,
+  units: Int,
+  price: Int,
+  references: Str,
+  edit rng: random.Rng,
+) -> Bool {
+  date = ["", "2027-01-01", "2027-01-09"][rng.below(3)]
+  @add("invoice,I{week},pen,{units},{references},,{date},{price}")
+  is_due = outcome(marked(@rows, @paid)) == "pay {units * price}.00, hold 0.00"
+  if is_due { @pay(week) }
+  is_due
+}
+
+fn History.pay(edit self, week: Int) { @paid.push("I{week}") }
+
 test "paying week by week never pays for more units than were ordered and delivered" (seed: u64) {
   var rng = random.new(seed)
   for _ in 0..10 {
     ordered = 1 + rng.below(6)
     delivered = 1 + rng.below(6)
-    var rows = "order,A,pen,{ordered},,,,,4\ndelivery,D,pen,{delivered},A,,,,\n"
-    var paid = List<Text>(), spent = 0
+    var history = History {}, spent = 0
+    history.add("order,A,pen,{ordered},,,,,4")
+    history.add("delivery,D,pen,{delivered},A")
     for week in 0..5 {
       units = 1 + rng.below(4)
       references = ["A,D", "A,", ",D", ","][rng.below(4)]
-      date = some_date(edit rng)
-      rows.add("invoice,I{week},pen,{units},{references},,{date},4\n")
-      if outcome(marked(rows, paid)) != "pay {units * 4}.00, hold 0.00" { continue }
-      paid.push("I{week}")
-      spent += units
+      if history.receive_invoice(week, units, 4, references, edit rng) { spent += units }
     }
 
     expect spent <= min(ordered, delivered)
   }
 }
 
-fn some_date(edit rng: random.Rng) -> Text { ["", "2027-01-01", "2027-01-09"][rng.below(3)] }
-
 // Notes may leave out their order. An invoice names its own, and perhaps a note that hasn't come.
-// She pays an invoice if nothing on it is held, and now and then in advance.
+// Now and then she pays one in advance.
 test "she's never told to pay for more of an order than is left to pay for" (seed: u64) {
   var rng = random.new(seed)
   for _ in 0..10 {
-    var unpaid = List.filled_by(2, _ => 1 + rng.below(4)), paid = List<Text>(), rows = ""
-    for order, units in unpaid { rows.add("order,O{order},pen,{units},,,,,4\n") }
+    var history = History {}, unpaid = List.filled_by(2, _ => 1 + rng.below(4))
+    for order, units in unpaid { history.add("order,O{order},pen,{units},,,,,4") }
     for week in 0..8 {
-      (order, units, date) = (rng.below(2), 1 + rng.below(3), some_date(edit rng))
+      (order, units) = (rng.below(2), 1 + rng.below(3))
       if rng.below(2) == 0 {
         named = if rng.below(2) == 0 { "O{order}" } else { "" }
-        rows.add("delivery,D{order}-{rng.below(2)},pen,{units},{named},,,,\n")
+        history.add("delivery,D{order}-{rng.below(2)},pen,{units},{named}")
         continue
       }
 
       note = if rng.below(2) == 0 { "D{order}-{rng.below(2)}" } else { "" }
-      rows.add("invoice,I{week},pen,{units},O{order},{note},,{date},4\n")
-      is_due = outcome(marked(rows, paid)) == "pay {units * 4}.00, hold 0.00"
-      expect not is_due or units <= unpaid[order]
-      if is_due or rng.below(4) == 0 {
-        paid.push("I{week}")
+      if history.receive_invoice(week, units, 4, "O{order},{note}", edit rng) {
+        expect units <= unpaid[order]
+        unpaid[order] -= units
+      } else if rng.below(4) == 0 {
+        history.pay(week)
         unpaid[order] -= units
       }
     }
   }
 }
 
-// An invoice charges some order's price, and may not say which. She pays it if nothing is held.
+// An invoice charges some order's price, and may not say which.
 test "paying week by week costs no more than the orders do, unless one is overbilled" (seed: u64) {
   var rng = random.new(seed)
   for _ in 0..10 {
     prices = List.filled_by(3, _ => 3 + rng.below(3))
     ordered = List.filled_by(3, _ => 1 + rng.below(2))
-    var rows = "delivery,D,pen,6,O0;O1;O2,,,,\n", money_left = 0, units_left = ordered.sum()
+    var history = History {}, money_left = 0, units_left = ordered.sum()
+    history.add("delivery,D,pen,6,O0;O1;O2")
     for order, price in prices {
-      rows.add("order,O{order},pen,{ordered[order]},,,,,{price}\n")
+      history.add("order,O{order},pen,{ordered[order]},,,,,{price}")
       money_left += ordered[order] * price
     }
 
-    var paid = List<Text>(), unnamed = copy ordered
+    var unnamed = copy ordered
     for week in 0..8 {
       (order, units) = (rng.below(3), 1 + rng.below(2))
       references = ["O{order},D", "O{order},", ",D", ","][rng.below(4)]
-      rows.add("invoice,I{week},pen,{units},{references},,{some_date(edit rng)},{prices[order]}\n")
-      if outcome(marked(rows, paid)) != "pay {units * prices[order]}.00, hold 0.00" { continue }
-      paid.push("I{week}")
+      if not history.receive_invoice(week, units, prices[order], references, edit rng) { continue }
       money_left -= units * prices[order]
       units_left -= units
       if references.starts_with("O") { unnamed[order] -= units }

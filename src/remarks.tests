@@ -67,7 +67,9 @@ test "an honest supplier is never accused without a word of doubt" (seed: u64) {
       remarks = found.remarks_by_document[papers.document_of(at)]
       is_short = line.kind() == :invoice and found.ledger.stub(at, :left) is not none
       expect remarks.any(text => text.contains("may be short")) == is_short
-      expect not remarks.any(text => text.contains("the papers disagree"))
+
+      // Nor is fault found with a reference, since each of these is true.
+      expect not remarks.any(text => text.contains(" refers to "))
     }
   }
 }

@@ -49,10 +49,10 @@ pub fn Findings.new(papers: Paperwork) -> Findings {
       and payments.follow_lots(result.payments, traced, papers.lines)
   }
 
-  // All invoices together never pay for more of an order line than was ordered and delivered.
+  // All invoices together never draw on more of an order line than was ordered and delivered.
   claim every at, line in papers.lines {
     if line.document.kind == :order {
-      payments.units_paid(result.payments, at)
+      payments.total_drawn(result.payments, at)
         <= linked_on_right(result.ledger.links, at)
         <= line.quantity
     }
@@ -63,9 +63,9 @@ pub fn Findings.new(papers: Paperwork) -> Findings {
     payments.repeats_are_founded(result.payments[at], line.item, papers)
   }
 
-  // So if an item has no paid line, every billed unit that was ordered and delivered gets paid.
+  // So if an item has no paid line, every billed unit that was ordered and delivered is due.
   claim every at, line in papers.lines {
-    payments.is_paid_in_full(result.payments[at])
+    payments.every_drawn_unit_is_due(result.payments[at])
       or any paid: Size { papers.has_paid(paid, line.item) }
   }
 
@@ -81,7 +81,7 @@ pub fn Findings.new(papers: Paperwork) -> Findings {
   proof tracing.lots_follow_their_links(lots, ledger.links, papers.lines)
   payments_by_line = payments.by_line(ledger, lots)
   prove every at, line in papers.lines {
-    payments.is_paid_in_full(payments_by_line[at])
+    payments.every_drawn_unit_is_due(payments_by_line[at])
       or any paid: Size { papers.has_paid(paid, line.item) }
   } by {
     payments.only_paid_items_are_held(payments_by_line[at], line.item, papers)

@@ -96,8 +96,8 @@ pub spec fn follow_lots(payments: [Payment?], lots: [Lot], lines: [Line]) -> Boo
   }
 }
 
-// How many of an order line's units are paid for, on all invoices together.
-pub spec fn units_paid(payments: [Payment?], order: Size) -> Int {
+// How many of an order line's units all invoices together draw on, including any held as repeats.
+pub spec fn total_drawn(payments: [Payment?], order: Size) -> Int {
   payments.sum(entry => if entry is some(payment) { units_drawn(payment.draws, order) } else { 0 })
 }
 
@@ -123,7 +123,7 @@ pub fn by_line(ledger: Ledger, lots: [Lot]) -> List<Payment?> {
   }
 
   claim every at, line in ledger.papers.lines {
-    if line.document.kind == :order { units_paid(result, at) <= linked_on_right(ledger.links, at) }
+    if line.document.kind == :order { total_drawn(result, at) <= linked_on_right(ledger.links, at) }
   }
 
   claim every at, line in ledger.papers.lines {
@@ -159,9 +159,9 @@ pub fn by_line(ledger: Ledger, lots: [Lot]) -> List<Payment?> {
   }
 
   prove every order: Size {
-    units_paid(payments, order) <= units_on(traced, Leg { side: :left, partner: order })
+    total_drawn(payments, order) <= units_on(traced, Leg { side: :left, partner: order })
   } by {
-    no_lot_is_paid_twice(payments, payments.size, traced, order)
+    no_lot_is_drawn_twice(payments, payments.size, traced, order)
   }
 
   payments
@@ -243,8 +243,9 @@ spec fn due_on(entry: Payment?) -> Int {
   if entry is some(payment) { payment.draws.sum(draw => due(draw, payment.price)) } else { 0 }
 }
 
-// Every unit that was ordered and delivered is paid for, at the lower of its two prices.
-pub spec fn is_paid_in_full(entry: Payment?) -> Bool {
+// Each of the line's units that was ordered and delivered is due, at the lower of its two prices.
+// Money may still be held for an excess, a surplus or a shortfall.
+pub spec fn every_drawn_unit_is_due(entry: Payment?) -> Bool {
   payment = entry else return true
   due_on(entry) == payment.draws.sum(draw => {
     draw.units * min(payment.price, draw.order_price else payment.price)

@@ -1,5 +1,5 @@
-// The proofs that no order line is paid for more units than were delivered for it, and that those
-// units are only held for a paid line.
+// The proofs that no order line is drawn on for more units than were delivered for it, and that
+// those units are only held for a paid line.
 part of payments
 
 spec fn units_from(lots: [Lot], order: Size?) -> Int {
@@ -14,17 +14,17 @@ spec fn can_settle(line: Line, lots: [Lot], lines: [Line]) -> Bool {
 }
 
 // Each lot has one invoice line, so the first `count` payments can't draw on one twice.
-proof fn no_lot_is_paid_twice(payments: [Payment?], count: Size, lots: [Lot], order: Size) {
+proof fn no_lot_is_drawn_twice(payments: [Payment?], count: Size, lots: [Lot], order: Size) {
   require count <= payments.size, every lot in lots { lot.units > 0 }
   require every at: Size {
     if at < count { follows_lots(payments[at], at, lots) }
   }
 
-  claim units_paid(payments[..count], order) <= lots.sum(lot => {
+  claim total_drawn(payments[..count], order) <= lots.sum(lot => {
     if lot.chain.order == order and (lot.chain.invoice else count) < count { lot.units } else { 0 }
   })
 
-  if count > 0 { no_lot_is_paid_twice(payments, count - 1, lots, order) }
+  if count > 0 { no_lot_is_drawn_twice(payments, count - 1, lots, order) }
 }
 
 proof fn billed_lots_add_up(lots: [Lot], billed: [Lot], invoice: Size) {
@@ -37,7 +37,7 @@ proof fn billed_lots_add_up(lots: [Lot], billed: [Lot], invoice: Size) {
 
 pub proof fn only_paid_items_are_held(entry: Payment?, item: Str, papers: Paperwork) {
   require repeats_are_founded(entry, item, papers)
-  claim is_paid_in_full(entry) or any paid: Size { papers.has_paid(paid, item) }
+  claim every_drawn_unit_is_due(entry) or any paid: Size { papers.has_paid(paid, item) }
 
   if entry is some(payment) {
     if payment.draws.first_where(draw => draw.repeats.size > 0) is some(draw) {

@@ -143,14 +143,15 @@ pub spec fn Chain.has_wrong_guess(self, lines: [Line]) -> Bool {
   }
 }
 
-pub spec fn Chain.is_guessed(self, lines: [Line]) -> Bool {
+pub spec fn Chain.has_guessed_invoice(self, lines: [Line]) -> Bool {
   @invoice is not none and not @has_rank(:right, :stated, lines)
 }
 
 // This chain's invoice is a guess. Yet the other chain's names this one's order and delivery note,
-// and there has units of no order that it names.
+// and there has units of no order that it names. The code asks `would_displace` of this chain, and
+// `displaceable_invoice` of the other.
 pub spec fn Chain.displaces(self, other: Chain, lines: [Line]) -> Bool {
-  @is_guessed(lines)
+  @has_guessed_invoice(lines)
     and other.invoice is some(invoice)
     and can_link(lines, @delivery, :right, invoice)
     and @with_partner(:right, invoice).is_tied(:left, lines)
@@ -171,61 +172,72 @@ pub fn Chain.order_to_invoice(self, lines: [Line]) -> Relation {
   relation(lines[order], lines[invoice])
 }
 
-// What the references say about one of a chain's links, and about the chain as a whole.
-pub data Evidence {
-  is_named: Bool,
-  is_tied: Bool,
-  is_invoice_named: Bool,
-  has_wrong_guess: Bool,
-  order_to_invoice: Relation,
+// What the references say about each pair of a chain's lines. Each of its methods is the code for
+// the spec function of Chain's that has the same name.
+pub type Evidence {
+  order_link: Naming,
+  invoice_link: Naming,
+  pub readonly order_to_invoice: Relation,
 }
 
-// The invoice names both the delivery note and the order.
-pub fn Evidence.states_the_order(self) -> Bool { @is_invoice_named and @order_to_invoice == :named }
+// Whether the line at one end of a link names the other.
+type Naming = named | unnamed | no_link
 
-pub fn Chain.evidence(self, side: Side, lines: [Line]) -> Evidence {
-  require @partner(side) is not none
-  claim result.is_named == @is_named(side, lines), result.is_tied == @is_tied(side, lines)
-  claim result.is_invoice_named == @is_named(:right, lines)
-  claim result.has_wrong_guess == @has_wrong_guess(lines)
+pub fn Chain.evidence(self, lines: [Line]) -> Evidence {
+  claim every side: Side { result.is_named(side) == @is_named(side, lines) }
+  claim every side: Side {
+    if @partner(side) is not none { result.is_tied(side) == @is_tied(side, lines) }
+  }
 
-  delivery = lines[@delivery]
-  is_order_named = @order is some(order) and relation(delivery, lines[order]) == :named
-  is_invoice_named = @invoice is some(invoice) and relation(delivery, lines[invoice]) == :named
-  is_order_guessed = @order is not none and not is_order_named
-  order_to_invoice = @order_to_invoice(lines)
+  claim result.has_wrong_guess() == @has_wrong_guess(lines)
+  claim result.has_guessed_invoice() == @has_guessed_invoice(lines)
+
   Evidence {
-    is_named: if side == :left { is_order_named } else { is_invoice_named },
-    is_tied: order_to_invoice == :named
-      and if side == :left { is_invoice_named } else { not is_order_guessed },
-    is_invoice_named,
-    has_wrong_guess: order_to_invoice == :ruled_out and (is_order_guessed or not is_invoice_named),
-    order_to_invoice,
+    order_link: @naming(:left, lines),
+    invoice_link: @naming(:right, lines),
+    order_to_invoice: @order_to_invoice(lines),
   }
 }
 
-// Returns the chain's invoice, unless references tie it to the units' order.
-pub fn Chain.untied_invoice(self, lines: [Line]) -> Size? {
-  claim result == if @is_tied(:left, lines) or @is_tied(:right, lines) { none } else { @invoice }
+fn Chain.naming(self, side: Side, lines: [Line]) -> Naming {
+  partner = @partner(side) else return :no_link
+  if relation(lines[@delivery], lines[partner]) == :named { :named } else { :unnamed }
+}
 
-  invoice = try @invoice
-  evidence = @evidence(:right, lines)
-  if evidence.is_tied or evidence.states_the_order() { none } else { invoice }
+pub fn Evidence.is_named(self, side: Side) -> Bool {
+  (if side == :left { @order_link } else { @invoice_link }) == :named
+}
+
+// Units with no order line have no link on the left. That side still counts as tied here if their
+// invoice is named with the delivery line, and both refer to one order.
+pub fn Evidence.is_tied(self, side: Side) -> Bool {
+  @order_to_invoice == :named
+    and if side == :left { @invoice_link == :named } else { @order_link != :unnamed }
+}
+
+pub fn Evidence.has_wrong_guess(self) -> Bool {
+  @order_to_invoice == :ruled_out and (@order_link == :unnamed or @invoice_link == :unnamed)
+}
+
+pub fn Evidence.has_guessed_invoice(self) -> Bool {
+  @invoice_link == :unnamed and not @is_tied(:right)
 }
 
 // Whether the chain's invoice is a guess, though this other one names its order and delivery note.
-pub fn Chain.takes_from(self, invoice: Size, lines: [Line]) -> Bool {
-  claim result == (@is_guessed(lines) and @with_partner(:right, invoice).is_tied(:left, lines))
+pub fn Chain.would_displace(self, invoice: Size, lines: [Line]) -> Bool {
+  claim result
+    == (@has_guessed_invoice(lines) and @with_partner(:right, invoice).is_tied(:left, lines))
 
   order = @order else return false
   [order, @delivery].all(at => relation(lines[at], lines[invoice]) == :named)
-    and @has_guessed_invoice(lines)
+    and @evidence(lines).has_guessed_invoice()
 }
 
-pub fn Chain.has_guessed_invoice(self, lines: [Line]) -> Bool {
-  claim result == @is_guessed(lines)
+// Returns the chain's invoice, unless references tie it to the units' order.
+pub fn Chain.displaceable_invoice(self, lines: [Line]) -> Size? {
+  claim result == if @is_tied(:left, lines) or @is_tied(:right, lines) { none } else { @invoice }
 
-  if @invoice is none { return false }
-  evidence = @evidence(:right, lines)
-  not evidence.is_named and not evidence.is_tied
+  invoice = try @invoice
+  evidence = @evidence(lines)
+  if evidence.is_tied(:left) or evidence.is_tied(:right) { none } else { invoice }
 }

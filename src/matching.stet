@@ -138,9 +138,9 @@ fn Matcher.withdraw_guesses(self, lots: [Lot], item: Str) -> List<Lot> {
   claim every lot in result { not lot.chain.has_wrong_guess(@lines) }
   claim displace_nothing(result, @lines)
 
-  untied = lots.filter_map(lot => lot.chain.untied_invoice(@lines))
+  displaceable = lots.filter_map(lot => lot.chain.displaceable_invoice(@lines))
   kept = lots.map(lot => {
-    if not untied.any(invoice => lot.chain.takes_from(invoice, @lines)) { return lot }
+    if not displaceable.any(invoice => lot.chain.would_displace(invoice, @lines)) { return lot }
     Lot { ..lot, chain: lot.chain.with_partner(:right, none) }
   })
 
@@ -439,26 +439,29 @@ fn Matcher.score(self, before: Chain, pass: Pass, partner: Size, is_favored: Boo
 
   side = pass.side
   if relation(@lines[before.delivery], @lines[partner]) == :ruled_out { return none }
-  evidence = before.with_partner(side, partner).evidence(side, @lines)
-  if evidence.has_wrong_guess and not may_overrule(pass, evidence.is_invoice_named) { return none }
+  evidence = before.with_partner(side, partner).evidence(@lines)
+  if evidence.has_wrong_guess() and not may_overrule(pass, evidence.is_named(:right)) {
+    return none
+  }
 
   // Of two named orders, the better one ties the trial's invoice, or else may tie one that's short.
-  is_named_order = side == :left and evidence.is_named
+  is_named_order = side == :left and evidence.is_named(side)
   ties_the_invoice = is_named_order and evidence.order_to_invoice == :named
   may_tie_another =
-    is_named_order and is_favored and not (ties_the_invoice or evidence.is_invoice_named)
+    is_named_order and is_favored and not (ties_the_invoice or evidence.is_named(:right))
 
   // A guessed order gives way to a reference, but not to make room for another guess.
-  overrules_an_order = side == :right and evidence.has_wrong_guess
+  overrules_an_order = side == :right and evidence.has_wrong_guess()
 
   // Nor does an invoice give up an order that it states.
-  states_the_order = pass == :final_invoices and evidence.states_the_order()
+  ties_the_order = pass == :final_invoices and evidence.is_tied(:left)
 
   (left, right) = chains.ends(before.delivery, side, partner)
   Score {
     goals: [
-      named_points * point_if(evidence.is_named) + point_if(evidence.is_tied or ties_the_invoice),
-      point_if(may_tie_another or states_the_order) - point_if(overrules_an_order),
+      named_points * point_if(evidence.is_named(side))
+        + point_if(evidence.is_tied(side) or ties_the_invoice),
+      point_if(may_tie_another or ties_the_order) - point_if(overrules_an_order),
       1,  // Any match is better than a stub.
       points_for(evidence.order_to_invoice),
       point_if(@is_in_sequence(left, right)),

@@ -157,7 +157,7 @@ fn score(chain: Chain, lines: [Line], dashes: Dashes) -> Score<6> {
   (some(order), some(invoice)) = (chain.order, chain.invoice)
     else return Score { goals: [1, 0, 0, 0, 0, 0] }
   match relation(lines[order], lines[invoice]) {
-    :named if chain.has_guessed_invoice(lines) => Score { goals: [1, 0, 0, 1, 0, 1] }
+    :named if chain.evidence(lines).has_guessed_invoice() => Score { goals: [1, 0, 0, 1, 0, 1] }
     :named => Score { goals: [1, 0, 1, 1, 0, 1] }
     :open => Score { goals: [1, 0, 0, 0, 0, 1] }
     :ruled_out if dashes.are_on(chain) => Score { goals: [1, -1, 0, 0, -1, 1] }

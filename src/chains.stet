@@ -172,8 +172,8 @@ pub fn Chain.order_to_invoice(self, lines: [Line]) -> Relation {
   relation(lines[order], lines[invoice])
 }
 
-// What the references say about each pair of a chain's lines. Each of its methods is the code for
-// the spec function of Chain's that has the same name.
+// What the references say about each pair of a chain's lines. A method that has the name of one of
+// Chain's spec functions is the code that decides it.
 pub type Evidence {
   order_link: Naming,
   invoice_link: Naming,
@@ -214,6 +214,8 @@ pub fn Evidence.is_tied(self, side: Side) -> Bool {
   @order_to_invoice == :named
     and if side == :left { @invoice_link == :named } else { @order_link != :unnamed }
 }
+
+pub fn Evidence.is_stated(self, side: Side) -> Bool { @is_named(side) or @is_tied(side) }
 
 pub fn Evidence.has_wrong_guess(self) -> Bool {
   @order_to_invoice == :ruled_out and (@order_link == :unnamed or @invoice_link == :unnamed)

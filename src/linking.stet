@@ -134,8 +134,7 @@ fn add_side(edit totals: Map<Route, Int>, lot: Lot, side: Side, lines: [Line]) {
 
   partner = lot.chain.partner(side) else return
   (left, right) = chains.ends(lot.chain.delivery, side, partner)
-  evidence = lot.chain.evidence(lines)
-  route = Route { left, right, is_stated: evidence.is_named(side) or evidence.is_tied(side) }
+  route = Route { left, right, is_stated: lot.chain.evidence(lines).is_stated(side) }
   prove route == route_on(lot.chain, side, lines), route.is_founded(lines)
   totals.get_or_insert(route, 0) += lot.units
 }

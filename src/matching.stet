@@ -4,7 +4,7 @@ part proofs/matching_units, proofs/matching_priority
 import time
 import ./allocation { Score, Share, given_to, point_if, taken_from }
 import ./chains {
-  Chain, Lot, Rank, accounts_for, can_link, displace_nothing, is_used_up, kind_on,
+  Chain, Evidence, Lot, Rank, accounts_for, can_link, displace_nothing, is_used_up, kind_on,
   put_references_first, serve_first, units_through,
 }
 import ./ledger { Side }
@@ -123,7 +123,7 @@ fn Matcher.match_item(self, item: Str, lines: [Size]) -> List<Lot> {
 
   trial = @attach(deliveries, :trial_invoices, invoices)
   awaited = @awaited_orders(trial, orders.lines, invoices.lines)
-  ordered = @attach(trial, :trial_orders, orders, favored: awaited)
+  ordered = @attach(trial, :trial_orders, orders, awaited)
   billed = @attach(@without_invoices(ordered), :final_invoices, invoices)
   proof named_orders_stay_first(ordered, billed, @lines)
   @withdraw_guesses(@settle_orders(billed, orders), item)
@@ -222,13 +222,14 @@ fn Matcher.awaited_orders(self, trial: [Lot], orders: [Size], invoices: [Size]) 
 }
 
 // Splits the lots among the candidates for one side. What finds no partner stays as a lot. The
-// `settled` lots have already taken some of the candidates' units.
+// `settled` lots have already taken some of the candidates' units, and `awaited` is what
+// `awaited_orders` returns.
 fn Matcher.attach(
   self,
   lots: [Lot],
   pass: Pass,
   column: Column,
-  favored: [Size] = [],
+  awaited: [Size] = [],
   settled: [Lot] = [],
 ) -> List<Lot> {
   proved require column.kind == kind_on(pass.side), column.is_complete(@lines)
@@ -257,7 +258,7 @@ fn Matcher.attach(
   }
 
   spare = @spare_units(column.lines, settled)
-  shares = @share_out(lots, pass, column, spare, favored)
+  shares = @share_out(lots, pass, column, spare, awaited)
   parts = split_lots(lots, pass.side, column.lines, shares)
   proof parts_follow_shares(pass, lots, column, settled, spare, shares, parts, @lines)
   parts
@@ -270,7 +271,7 @@ fn Matcher.share_out(
   pass: Pass,
   column: Column,
   spare: [Int],
-  favored: [Size],
+  awaited: [Size],
 ) -> List<Share> {
   proved require column.kind == kind_on(pass.side), column.is_complete(@lines)
   proved require are_for(lots, @lines, column.item)
@@ -285,11 +286,11 @@ fn Matcher.share_out(
     shares_serve_first(pass, lots, column.lines, spare, result, @lines)
 
   candidates = column.lines
-  is_favored = candidates.map(line => favored.has(line))
+  is_awaited = candidates.map(line => awaited.has(line))
   shares = allocation.allocate(
     lots.map(lot => lot.units),
     spare,
-    (lot, candidate) => @score(lots[lot].chain, pass, candidates[candidate], is_favored[candidate]),
+    (lot, candidate) => @score(lots[lot].chain, pass, candidates[candidate], is_awaited[candidate]),
   )
 
   // A pair has a rank just if it scores more than twice what any pair without it can.
@@ -298,7 +299,7 @@ fn Matcher.share_out(
       every rank: Rank {
         if lot < lots.size and candidate < candidates.size {
           points = allocation.points(
-            @score(lots[lot].chain, pass, candidates[candidate], is_favored[candidate])
+            @score(lots[lot].chain, pass, candidates[candidate], is_awaited[candidate])
           )
           if pair_has_rank(pass, lots, candidates, lot, candidate, rank, @lines) {
             points > 2 * points_below(rank)
@@ -413,7 +414,7 @@ fn Matcher.without_invoices(self, lots: [Lot]) -> List<Lot> {
 }
 
 // Ranks a partner for one side of a chain, or returns none if the references forbid it.
-fn Matcher.score(self, before: Chain, pass: Pass, partner: Size, is_favored: Bool) -> Score<7>? {
+fn Matcher.score(self, before: Chain, pass: Pass, partner: Size, is_awaited: Bool) -> Score<7>? {
   require before.is_within(@lines), partner < @lines.size
   claim never panics
   claim if result is not none {
@@ -444,34 +445,62 @@ fn Matcher.score(self, before: Chain, pass: Pass, partner: Size, is_favored: Boo
     return none
   }
 
-  // Of two named orders, the better one ties the trial's invoice, or else may tie one that's short.
-  is_named_order = side == :left and evidence.is_named(side)
-  ties_the_invoice = is_named_order and evidence.order_to_invoice == :named
-  may_tie_another =
-    is_named_order and is_favored and not (ties_the_invoice or evidence.is_named(:right))
-
-  // A guessed order gives way to a reference, but not to make room for another guess.
-  overrules_an_order = side == :right and evidence.has_wrong_guess()
-
-  // Nor does an invoice give up an order that it states.
-  ties_the_order = pass == :final_invoices and evidence.is_tied(:left)
-
   (left, right) = chains.ends(before.delivery, side, partner)
   Score {
     goals: [
-      named_points * point_if(evidence.is_named(side))
-        + point_if(evidence.is_tied(side) or ties_the_invoice),
-      point_if(may_tie_another or ties_the_order) - point_if(overrules_an_order),
-      1,  // Any match is better than a stub.
-      points_for(evidence.order_to_invoice),
+      // Follow what the papers state about this link, since references come before any guess.
+      points_for_references(evidence, side),
+
+      // Do well by the link on the delivery line's other side. This comes before matching more
+      // units, so that no order is given up just to make room for a guess.
+      points_for_other_link(evidence, pass, is_awaited),
+
+      // Match as many units as possible. The goals below are only hints, and none is worth a stub.
+      1,
+
+      // Suit the references between the order and the invoice, which are the strongest hint.
+      points_for_agreement(evidence.order_to_invoice),
+
+      // Keep dates in sequence, since goods seldom come long before their order or after their
+      // bill.
       point_if(@is_in_sequence(left, right)),
-      point_if(is_favored or before.partner(side) == partner),
+
+      // Go by what the earlier passes learned from the invoices: take an order that one awaits, or
+      // keep the order that one was matched to.
+      point_if(is_awaited or before.partner(side) == partner),
+
+      // Pair equal quantities. This comes last, since they may be equal by chance.
       point_if(@lines[left].quantity == @lines[right].quantity and @are_near(left, right)),
     ],
   }
 }
 
-table points_for(agreement: Relation) -> Int {
+// A named link beats a tied one. An order also gets a tie's point for tying the invoice's link,
+// which decides between two named orders.
+fn points_for_references(evidence: Evidence, side: Side) -> Int {
+  makes_a_tie = evidence.is_tied(side) or evidence.is_tied(:right)
+  named_points * point_if(evidence.is_named(side)) + point_if(makes_a_tie)
+}
+
+// It's 1 if this link helps to make the other one solid, and -1 if it undoes the other one.
+fn points_for_other_link(evidence: Evidence, pass: Pass, is_awaited: Bool) -> Int {
+  match pass {
+    // There are no orders yet.
+    :trial_invoices => 0
+
+    // A named order may tie the invoice that awaits it, if these units have no stated invoice.
+    :trial_orders =>
+      point_if(is_awaited and evidence.is_named(:left) and not evidence.is_stated(:right))
+
+    // An invoice keeps to an order that it ties, and overrules a guessed one only if it has to.
+    :final_invoices => point_if(evidence.is_tied(:left)) - point_if(evidence.has_wrong_guess())
+
+    // The orders that could tie an invoice are settled already.
+    :final_orders => 0
+  }
+}
+
+table points_for_agreement(agreement: Relation) -> Int {
   :named     => 1
   :open      => 0
   :ruled_out => -1

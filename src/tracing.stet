@@ -4,12 +4,12 @@
 part proofs/tracing
 
 import time
-import ./allocation { Score, Share }
+import ./allocation { Score, Share, point_if }
 import ./chains { Chain, Lot }
 import ./ledger { Link, Side, linked_on_left, linked_on_right }
 import ./linking { Pick, carried, placed }
 import ./paperwork { Line, Paperwork }
-import ./references { relation }
+import ./references { Relation, relation }
 
 // Picks out the lots that have one partner on a side, or that have none there. It may be limited to
 // one delivery line.
@@ -150,17 +150,36 @@ pub fn seniority(papers: Paperwork, partner: Size?) -> (Int, Int) {
   (time.days_between(time.date(Moment.epoch()), date), line)
 }
 
-// The goals are to place every unit, to let no guess contradict a reference, to follow references
-// where the invoice isn't a guess, and then anywhere, to go against none, and to bill what was
-// ordered. The matcher's lots meet the first two in full.
+// Ranks one way to pair a delivery line's units. Between equal scores, age decides.
 fn score(chain: Chain, lines: [Line], dashes: Dashes) -> Score<6> {
-  (some(order), some(invoice)) = (chain.order, chain.invoice)
-    else return Score { goals: [1, 0, 0, 0, 0, 0] }
-  match relation(lines[order], lines[invoice]) {
-    :named if chain.evidence(lines).has_guessed_invoice() => Score { goals: [1, 0, 0, 1, 0, 1] }
-    :named => Score { goals: [1, 0, 1, 1, 0, 1] }
-    :open => Score { goals: [1, 0, 0, 0, 0, 1] }
-    :ruled_out if dashes.are_on(chain) => Score { goals: [1, -1, 0, 0, -1, 1] }
-    :ruled_out => Score { goals: [1, 0, 0, 0, -1, 1] }
+  agreement = relation_of_ends(chain, lines)
+  Score {
+    goals: [
+      // Place every unit, so that each link keeps its count.
+      1,
+
+      // Let no guess contradict a reference. The matcher's own lots meet this and the first goal in
+      // full, so ranking them highest means that both always hold.
+      -point_if(agreement == :ruled_out and dashes.are_on(chain)),
+
+      // Follow a reference where the invoice's link is stated too. This comes before the next goal,
+      // so that a guess never takes an order from an invoice that states it.
+      point_if(agreement == :named and not chain.evidence(lines).has_guessed_invoice()),
+
+      // Follow any reference between the order and the invoice.
+      point_if(agreement == :named),
+
+      // Go against none. This comes before the last goal, so that an invoice that names one order
+      // takes a surplus before another order's units.
+      -point_if(agreement == :ruled_out),
+
+      // Bill what was ordered before a surplus.
+      point_if(agreement is not none),
+    ],
   }
+}
+
+// It's none unless the chain's units were both ordered and billed.
+fn relation_of_ends(chain: Chain, lines: [Line]) -> Relation? {
+  relation(lines[try chain.order], lines[try chain.invoice])
 }

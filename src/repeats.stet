@@ -1,7 +1,7 @@
 // Finds the units on unpaid invoices that a paid one may have paid for already. Links take no
 // notice of payments, so a new invoice can take a paid one's units and leave it short, or on a
 // cheaper order.
-import ./allocation { Score, point_if }
+import ./allocation { Score, Share, point_if }
 import ./chains { Chain, Lot }
 import ./matching
 import ./paperwork { DocumentKey, Line, Paperwork }
@@ -61,58 +61,99 @@ fn find_for_item(
   claim every repeat in result { repeat.is_founded(papers) }
 
   lines = papers.lines
-  due = ordered
-    .filter(lot => is_due(papers, lot.chain))
-    .sorted_by(lot => (seniority(papers, lot.chain.invoice), seniority(papers, lot.chain.order)))
+  due = due_by_age(papers, ordered)
   others = ordered.filter(lot => not is_due(papers, lot.chain))
   billed = others.group_by(lot => lot.chain.invoice)
   in_doubt = paid_lines.map(line => is_in_doubt(lines[line], billed.get(line) else [], lines))
   if due.is_empty() or not in_doubt.has(true) { return [] }
 
-  lots = due + others
-  are_own = paid_lines.map(line => {
-    own = OwnOrders(papers, lines[line], item_lines)
-    lots.map(lot => lot.chain.order is some(order) and own.has(lines[order]))
+  goods = Goods { lots: due + others, due_count: due.size }
+  payers = List.filled_by(paid_lines.size, at => {
+    own = OwnOrders(papers, lines[paid_lines[at]], item_lines)
+    Payer { line: paid_lines[at], is_in_doubt: in_doubt[at], is_own: goods.came_for(own, lines) }
   })
 
-  // The goals are to place every unit that was paid for, to keep to its own orders, and among them
-  // to its price, to take what's due last and from the newest invoice first, and to leave each paid
-  // line its linked units. A line that isn't in doubt has the same goals, or one that is could push
-  // it off its orders and so free a duplicate.
   shares = allocation.allocate(
     paid_lines.map(line => Int(lines[line].quantity)),
-    lots.map(lot => lot.units),
-    (payer, at) => {
-      (paid, chain, is_own) = (lines[paid_lines[payer]], lots[at].chain, are_own[payer][at])
-      is_linked = chain.invoice == paid_lines[payer]
-      if is_linked and not in_doubt[payer] { return Score { goals: [1, 1, 1, due.size, 1] } }
-      is_allowed =
-        is_linked or (in_doubt[payer] and is_own) or could_be_for(chain, paid, lines, dashes)
-      if not is_allowed { return none }
-      Score {
-        goals: [
-          1,
-          point_if(is_own),
-          point_if(is_own and covers_price(chain, paid, lines)),
-          min(at, due.size),
-          point_if(is_linked),
-        ],
-      }
-    },
+    goods.lots.map(lot => lot.units),
+    (payer, lot) => score(payers[payer], goods, lot, lines, dashes),
   )
+  add_up(shares, paid_lines, due)
+}
 
-  var totals = Map<(Size, Size, Size), Int>()
+// Returns the lots that unpaid invoices bill, by the age of their invoice and then of their order.
+fn due_by_age(papers: Paperwork, lots: [Lot]) -> List<Lot> {
+  lots
+    .filter(lot => is_due(papers, lot.chain))
+    .sorted_by(lot => (seniority(papers, lot.chain.invoice), seniority(papers, lot.chain.order)))
+}
+
+// The lots that an item's paid lines can be counted against. Those that are due come first, from
+// the oldest to the newest.
+type Goods { lots: List<Lot>, due_count: Size }
+
+// Says of each lot whether it came for one of these orders.
+fn Goods.came_for(self, orders: OwnOrders, lines: [Line]) -> List<Bool> {
+  @lots.map(lot => lot.chain.order is some(order) and orders.has(lines[order]))
+}
+
+// A paid line. `is_own` says of each lot of the Goods whether it came for one of its own orders.
+type Payer { line: Size, is_in_doubt: Bool, is_own: List<Bool> }
+
+// Ranks counting a lot's units toward a paid line, or returns none if they can't count toward it. A
+// line that isn't in doubt has the same goals, or one that is could push it off its orders and so
+// free a duplicate.
+fn score(payer: Payer, goods: Goods, lot: Size, lines: [Line], dashes: Dashes) -> Score<5>? {
+  (paid, chain) = (lines[payer.line], goods.lots[lot].chain)
+  is_linked = chain.invoice == payer.line
+
+  // A line that isn't in doubt was paid for its linked units, whichever order they came for.
+  is_own = payer.is_own[lot] or (is_linked and not payer.is_in_doubt)
+  is_allowed =
+    is_linked or (payer.is_in_doubt and is_own) or could_be_for(chain, paid, lines, dashes)
+  if not is_allowed { return none }
+
+  Score {
+    goals: [
+      // Count every unit that was paid for, since one that isn't counted can be paid again.
+      1,
+
+      // Keep to the line's own orders, so that another order's goods don't free its duplicate.
+      point_if(is_own),
+
+      // Among those, keep to its price, so that a dearer order's price isn't paid twice.
+      point_if(is_own and covers_price(chain, paid, lines)),
+
+      // Only then spare the unpaid invoices. A lot that isn't due scores the most, and of those
+      // that are, the newest does.
+      min(lot, goods.due_count),
+
+      // Leave each paid line its linked units. This breaks ties over which one a hold names.
+      point_if(is_linked),
+    ],
+  }
+}
+
+spec fn Repeat.is_among(self, paid_lines: [Size], due: [Lot]) -> Bool {
+  paid_lines.has(@paid_line) and any lot in due { lot.chain.invoice == @invoice }
+}
+
+// Each share's demand is a position in `paid_lines`. Only the shares of `due` lots are repeats.
+fn add_up(shares: [Share], paid_lines: [Size], due: [Lot]) -> List<Repeat> {
+  claim every repeat in result { repeat.is_among(paid_lines, due) }
+
+  var repeats = Map<(Size, Size, Size), Repeat>()
   for share in shares {
-    invariant every key, _ in totals {
-      key.0 < lines.size and papers.has_paid(key.2, lines[key.0].item)
-    }
+    invariant every _, repeat in repeats { repeat.is_among(paid_lines, due) }
 
     chain = due.get(share.supply)?.chain else continue
     (some(invoice), some(order)) = (chain.invoice, chain.order) else panic("it's due on an order")
-    totals.get_or_insert((invoice, order, paid_lines[share.demand]), 0) += share.units
+    paid_line = paid_lines[share.demand]
+    empty = Repeat { invoice, order, paid_line, units: 0 }
+    repeats.get_or_insert((invoice, order, paid_line), empty).units += share.units
   }
 
-  totals.map((key, units) => Repeat { invoice: key.0, order: key.1, paid_line: key.2, units })
+  repeats.values()
 }
 
 // Whether a paid line is short, bills a surplus or overcharges. `billed` has its ordered units.

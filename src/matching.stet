@@ -1,14 +1,13 @@
 // Decides which order and which invoice each delivered unit belongs to.
 part proofs/matching_units, proofs/matching_priority
 
-import time
 import ./allocation { Score, Share, given_to, point_if, taken_from }
 import ./chains {
   Chain, Evidence, Lot, Rank, accounts_for, can_link, displace_nothing, is_used_up, kind_on,
   put_references_first, serve_first, units_through,
 }
 import ./ledger { Side }
-import ./paperwork { Kind, Line, Paperwork }
+import ./paperwork { Kind, Line, Paperwork, seniority }
 import ./references { Relation, relation }
 
 // An invoice is often dated before its goods arrive, and an order is sometimes raised afterward.
@@ -27,11 +26,7 @@ type Matcher { lines: [Line], days: List<i32?>, places: List<Size?> }
   claim @days.size == @lines.size, @places.size == @lines.size
 
 fn Matcher.new(papers: Paperwork) -> Matcher {
-  epoch = time.date(Moment.epoch())
-  days = List.filled_by(papers.lines.size, line => {
-    papers.documents[papers.document_of(line)].date.map(date => i32(time.days_between(epoch, date)))
-  })
-
+  days = List.filled_by(papers.lines.size, line => papers.day_of(line))
   Matcher { lines: papers.lines, days, places: places_by_date(papers.lines, days) }
 }
 
@@ -155,9 +150,8 @@ fn Matcher.column(self, item: Str, kind: Kind, lines: [Size]) -> Column {
   proved require lists_item(lines, @lines, item)
   claim result.item == item, result.kind == kind, result.is_complete(@lines)
 
-  // Undated lines come last.
   of_kind = lines.filter(line => @lines[line].kind() == kind)
-  Column { item, kind, lines: of_kind.sorted_by(line => @days[line] else i32.max_value()) }
+  Column { item, kind, lines: of_kind.sorted_by(line => seniority(@days[line], line)) }
 }
 
 fn Matcher.whole_lots(self, deliveries: Column) -> List<Lot> {

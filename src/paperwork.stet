@@ -128,6 +128,18 @@ pub fn Paperwork.document_of(self, line: Size) -> Size {
   @document_by_key.get(@lines[line].document) else panic("every line was added to a document")
 }
 
+// Returns the date of a line's document, in days from 1970.
+pub fn Paperwork.day_of(self, line: Size) -> i32? {
+  date = try @documents[@document_of(line)].date
+  i32(time.days_between(epoch, date))
+}
+
+const epoch = time.date(Moment.epoch())
+
+// A key that sorts lines oldest first. Undated lines count as the newest, and lines of one date go
+// in the order given.
+pub fn seniority(day: i32?, line: Size) -> (Int, Int) { (day else i32.max_value(), line) }
+
 // The line at this position is for the item, and is on a paid invoice.
 pub spec fn Paperwork.has_paid(self, at: Size, item: Str) -> Bool {
   @lines.get(at)?.item == item

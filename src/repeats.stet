@@ -6,7 +6,7 @@ import ./chains { Chain, Lot }
 import ./matching
 import ./paperwork { DocumentKey, Line, Paperwork }
 import ./references { refers_to, relation }
-import ./tracing { Dashes, seniority }
+import ./tracing { Dashes, partner_seniority }
 
 // Some of the units that an unpaid invoice line bills from an order line count toward `paid_line`.
 pub data Repeat { invoice: Size, order: Size, paid_line: Size, units: Size }
@@ -83,9 +83,9 @@ fn find_for_item(
 
 // Returns the lots that unpaid invoices bill, by the age of their invoice and then of their order.
 fn due_by_age(papers: Paperwork, lots: [Lot]) -> List<Lot> {
-  lots
-    .filter(lot => is_due(papers, lot.chain))
-    .sorted_by(lot => (seniority(papers, lot.chain.invoice), seniority(papers, lot.chain.order)))
+  lots.filter(lot => is_due(papers, lot.chain)).sorted_by(lot => {
+    (partner_seniority(papers, lot.chain.invoice), partner_seniority(papers, lot.chain.order))
+  })
 }
 
 // The lots that an item's paid lines can be counted against. Those that are due come first, from

@@ -3,12 +3,11 @@
 // quantities.
 part proofs/tracing
 
-import time
 import ./allocation { Score, Share, point_if }
 import ./chains { Chain, Lot }
 import ./ledger { Link, Side, linked_on_left, linked_on_right }
 import ./linking { Pick, carried, placed }
-import ./paperwork { Line, Paperwork }
+import ./paperwork { Line, Paperwork, seniority }
 import ./references { Relation, relation }
 
 // Picks out the lots that have one partner on a side, or that have none there. It may be limited to
@@ -140,14 +139,13 @@ fn partners(papers: Paperwork, lots: [Lot], side: Side) -> List<Partner> {
 
   totals
     .map((line, units) => Partner { line, units })
-    .sorted_by(partner => seniority(papers, partner.line))
+    .sorted_by(partner => partner_seniority(papers, partner.line))
 }
 
-// Undated lines count as the newest. Lines of one date go in the order given.
-pub fn seniority(papers: Paperwork, partner: Size?) -> (Int, Int) {
+// A stub, which has no partner line, comes after every line.
+pub fn partner_seniority(papers: Paperwork, partner: Size?) -> (Int, Int) {
   line = partner else return (Int.max_value(), Int.max_value())
-  date = papers.documents[papers.document_of(line)].date else return (Int.max_value(), line)
-  (time.days_between(time.date(Moment.epoch()), date), line)
+  seniority(papers.day_of(line), line)
 }
 
 // Ranks one way to pair a delivery line's units. Between equal scores, age decides.

@@ -1,6 +1,7 @@
 // Works out the picture's widths, which every cluster shares so that the columns line up.
 import unicode
 import ./findings { Findings }
+import ./layout { footer_of }
 import ./ledger { Side }
 import ./paperwork { Kind }
 
@@ -32,7 +33,7 @@ pub type Frame {
   lanes: Map<(Kind, Side), Int>,
 }
 
-// Cards are wide enough for every item, quantity, document number and payment in full.
+// Cards are wide enough for every item, quantity, document number and footer in full.
 pub fn Frame.new(findings: Findings) -> Frame {
   ledger = findings.ledger
   papers = ledger.papers
@@ -43,7 +44,7 @@ pub fn Frame.new(findings: Findings) -> Frame {
 
   for at, document in papers.documents {
     frame.fit_in_card(strong_width("{document.number} ") + small_width("2027-01-31"))
-    if findings.totals(at) is some(totals) { frame.fit_in_card(strong_width(totals.label())) }
+    if footer_of(findings, at) is some(footer) { frame.fit_in_card(strong_width(footer.label)) }
   }
 
   for at, line in papers.lines {

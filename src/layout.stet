@@ -1,5 +1,6 @@
 // Works out how far down each card, row, link and stub goes, in pixels from its cluster's top.
 import ./clusters { Cluster }
+import ./findings { Findings }
 import ./ledger { Ledger, Link, Side, Stub }
 import ./ordering { Arrangement }
 import ./paperwork { Kind, Line }
@@ -16,7 +17,7 @@ const card_gap = 16
 const aligning_rounds = 6
 
 pub data Row { line: Size, top: Int, height: Int }
-pub data PlacedCard { document: Size, top: Int, height: Int, rows: List<Row> }
+pub data PlacedCard { document: Size, top: Int, height: Int, rows: List<Row>, footer: Footer? }
 pub data PlacedLink { link: Link, left_y: Int, right_y: Int }
 pub data PlacedStub { line: Size, side: Side, stub: Stub, y: Int }
 
@@ -38,9 +39,22 @@ pub fn details(line: Line) -> List<Text> {
   texts
 }
 
-pub fn lay_out(ledger: Ledger, cluster: Cluster) -> Layout {
+pub data Footer { label: Text, holds_money: Bool }
+
+// An invoice ends by saying that it's paid, or with what to pay if its lines all have prices.
+pub fn footer_of(findings: Findings, document: Size) -> Footer? {
+  if findings.ledger.papers.documents[document].is_paid() {
+    return Footer { label: "paid", holds_money: false }
+  }
+
+  totals = try findings.totals(document)
+  Footer { label: totals.label(), holds_money: totals.hold > 0 }
+}
+
+pub fn lay_out(findings: Findings, cluster: Cluster) -> Layout {
+  ledger = findings.ledger
   arrangement = ordering.arrange(ledger.papers, cluster)
-  var layout = stacked(ledger, cluster, arrangement)
+  var layout = stacked(findings, cluster, arrangement)
   for _ in 0..aligning_rounds {
     for kind in [Kind.delivery, Kind.order, Kind.invoice] { layout.align(ledger, kind) }
   }
@@ -53,7 +67,7 @@ pub fn lay_out(ledger: Ledger, cluster: Cluster) -> Layout {
 }
 
 // Stacks each column's cards tightly from the top.
-fn stacked(ledger: Ledger, cluster: Cluster, arrangement: Arrangement) -> Layout {
+fn stacked(findings: Findings, cluster: Cluster, arrangement: Arrangement) -> Layout {
   // Links that share a row leave it in the order of their far ends, so that they don't cross.
   links =
     cluster.links.sorted_by(link => (arrangement.rank(link.left), arrangement.rank(link.right)))
@@ -77,16 +91,15 @@ fn stacked(ledger: Ledger, cluster: Cluster, arrangement: Arrangement) -> Layout
       y += heading_height
       var rows = List<Row>()
       for line in card.lines {
-        row = layout.place_row(ledger, line, y, links_at)
+        row = layout.place_row(findings.ledger, line, y, links_at)
         rows.push(row)
         y += row.height
       }
 
-      // An invoice ends by saying that it's paid, or with what to pay if its lines all have prices.
-      is_priced = card.lines.all(line => ledger.papers.lines[line].billed_price() is not none)
-      if is_priced or ledger.papers.documents[card.document].is_paid() { y += footer_height }
+      footer = footer_of(findings, card.document)
+      if footer is not none { y += footer_height }
 
-      layout.cards.push(PlacedCard { document: card.document, top, height: y - top, rows })
+      layout.cards.push(PlacedCard { document: card.document, top, height: y - top, rows, footer })
       y += card_gap
     }
   }

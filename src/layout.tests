@@ -1,5 +1,5 @@
 import random
-import ./samples { clusters_of, matched, messy_papers, papers_of, priced_rows }
+import ./samples { messy_papers, papers_of, priced_rows }
 
 test nearest_rising {
   [[1], [5, 7]]       => [1, 6]
@@ -9,8 +9,8 @@ test nearest_rising {
 }
 
 test "a lone card moves down to level its link" {
-  result = matched(papers_of("order,A,pen,1\norder,A,ink,1\ndelivery,D,ink,1"))
-  placed = lay_out(result, clusters_of(result)[0]).links[0]
+  found = Findings(papers_of("order,A,pen,1\norder,A,ink,1\ndelivery,D,ink,1"))
+  placed = lay_out(found, found.clusters[0]).links[0]
   expect placed.left_y == placed.right_y
 }
 
@@ -29,13 +29,13 @@ fn ports(layout: Layout, line: Size, side: Side) -> List<(Int, Int)> {
 test "nothing overlaps, and what touches a row adds up to its quantity" (seed: u64) {
   var rng = random.new(seed)
   is_priced = each(false, true)
-  result =
-    matched(if is_priced { papers_of(priced_rows(edit rng)) } else { messy_papers(edit rng) })
-  for cluster in clusters_of(result) {
-    layout = lay_out(result, cluster)
+  papers = if is_priced { papers_of(priced_rows(edit rng)) } else { messy_papers(edit rng) }
+  found = Findings(papers)
+  for cluster in found.clusters {
+    layout = lay_out(found, cluster)
     var bottoms = [0; 3]
     for card in layout.cards {
-      kind = result.papers.documents[card.document].kind
+      kind = papers.documents[card.document].kind
       expect card.top >= bottoms[Int(kind)]
       var y = card.top + heading_height
       for row in card.rows {
@@ -45,7 +45,7 @@ test "nothing overlaps, and what touches a row adds up to its quantity" (seed: u
           faces_nothing = (kind, side) is (:order, :left) | (:invoice, :right)
           attached = ports(layout, row.line, side)
           expect attached.sum(port => port.1)
-            == if faces_nothing { 0 } else { result.papers.lines[row.line].quantity }
+            == if faces_nothing { 0 } else { papers.lines[row.line].quantity }
           expect attached.all(port => row.top < port.0 < y)
           for at in 1..attached.size { expect attached[at].0 - attached[at - 1].0 >= 16 }
         }

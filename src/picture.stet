@@ -73,7 +73,7 @@ table column_title(kind: Kind) -> Str {
 fn panel(findings: Findings, frame: Frame, at: Size) -> (Html, Int) {
   cluster = findings.clusters[at]
   ledger = findings.ledger
-  placed = layout.lay_out(ledger, cluster)
+  placed = layout.lay_out(findings, cluster)
   left = frame.edge(:order, :left)
 
   var parts = List<Html>()
@@ -120,22 +120,18 @@ fn card(findings: Findings, frame: Frame, placed: PlacedCard) -> Html {
     {rows}<rect class="band" x="{x}" y="{placed.top}" width="{width}" height="{layout.heading_height}"/>
     <text class="strong light" x="{x + card_padding}" y="{placed.top + 19}">{document.number}</text>
     <text class="light end" x="{x + width - card_padding}" y="{placed.top + 18}">{date}</text>
-    {footer(findings, frame, placed)}<rect class="outline" x="{x}" y="{placed.top}" width="{width}" height="{placed.height}"/>
+    {footer(frame, placed)}<rect class="outline" x="{x}" y="{placed.top}" width="{width}" height="{placed.height}"/>
     </g>
 
     """
 }
 
-fn footer(findings: Findings, frame: Frame, placed: PlacedCard) -> Html {
-  (label, outcome): (Text, Str) = match findings.totals(placed.document) {
-    some(totals) => (totals.label(), if totals.hold > 0 { "held" } else { "cleared" })
-    none if findings.ledger.papers.documents[placed.document].is_paid() => ("paid", "cleared")
-    none => return ""
-  }
-
+fn footer(frame: Frame, placed: PlacedCard) -> Html {
+  shown = placed.footer else return ""
+  outcome = if shown.holds_money { "held" } else { "cleared" }
   x = frame.edge(:invoice, :right) - card_padding
   y = placed.top + placed.height - layout.footer_height + 19
-  "<text class='strong end {outcome}' x='{x}' y='{y}'>{label}</text>\n"
+  "<text class='strong end {outcome}' x='{x}' y='{y}'>{shown.label}</text>\n"
 }
 
 table mark(verdict: Verdict) -> Str {

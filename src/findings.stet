@@ -108,6 +108,7 @@ pub fn Findings.totals(self, position: Size) -> Totals? {
   if document.is_paid() { none } else { payments.totals(@payments, document.lines) }
 }
 
+// This is the report's first line, whose wording `-o` depends on. See outputs.stet.
 pub fn Findings.summary(self) -> Text {
   papers = @ledger.papers
   "{papers.lines.size.with_noun("line", "lines")} on "

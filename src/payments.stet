@@ -287,4 +287,5 @@ fn Totals.add(edit self, payment: Payment) {
   }
 }
 
+// This ends the statement's first line, whose wording `-o` depends on. See outputs.stet.
 pub fn Totals.label(self) -> Text { "pay {written(@pay)}, hold {written(@hold)}" }

@@ -26,6 +26,8 @@ pub fn svg(findings: Findings) -> Text {
   }
 
   width = frame.width()
+
+  // `-o` knows a picture by its first two lines, so see outputs.stet before you change them.
   page: Html = """
     <svg xmlns="http://www.w3.org/2000/svg" width="{width}" height="{height}" viewBox="0 0 {width} {height}">
     <title>Orders, deliveries and invoices</title>

@@ -4,6 +4,7 @@ import ./findings { Findings }
 import ./ledger { Gap }
 
 pub fn text(findings: Findings) -> Text {
+  // `-o` knows a report by its first line, so see outputs.stet before you change it.
   var report = "{findings.summary()}\n"
   for gap in reverse Gap.all {
     report.add("  {findings.ledger.total(gap).with_commas()} {gap.label}\n")

@@ -40,6 +40,8 @@ fn Contents.new(findings: Findings) -> Contents {
 pub fn text(findings: Findings) -> Text {
   papers = findings.ledger.papers
   contents = Contents(findings)
+
+  // `-o` knows a statement by its first line, so see outputs.stet before you change it.
   var statement = heading(contents.listed.size.with_noun("invoice", "invoices"), contents.totals)
   if contents.left_out > 0 {
     statement.add("{contents.left_out.with_noun("paid invoice", "paid invoices")} left out\n")
@@ -62,6 +64,7 @@ pub fn text(findings: Findings) -> Text {
   statement
 }
 
+// The first line is one of these, so `-o` depends on this wording.
 fn heading(name: Str, totals: Totals) -> Text {
   "{name}: billed {written(totals.billed)}, {totals.label()}\n"
 }

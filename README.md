@@ -49,8 +49,8 @@ invoice's pay and hold add up to what it bills. One statement pays only for unit
 from an order through a delivery, pays for none twice, and pays none above its order's price.
 
 Reading your CSV is only tested, and so is writing the picture, the report and the statement. So are
-the choice of guesses, the remarks, and the guard against paying again for what a paid invoice
-covered. It isn't proved that you never overpay from one week to the next.
+the choice of guesses, which order a billed unit came from, the remarks, and the guard against paying
+again for what a paid invoice covered. It isn't proved that you never overpay from week to week.
 
 [What's proved, and what isn't](#whats-proved-and-what-isnt) has the full lists.
 
@@ -154,8 +154,8 @@ An invoice line bills its quantity times its price. Each billed unit is traced a
 
 A pay row says `inferred` if any of its units passes between two lines that a dashed link joins. A
 hold of 0.00 is left out. Each invoice ends with its remarks. The picture and the report have the
-remark on each excess too. In the picture, an invoice whose lines all have prices ends with its
-`pay 40.00, hold 32.00`, in red if anything is held, unless it's paid.
+remark on each excess too. In the picture, an invoice whose lines all have prices ends with what
+to pay and hold, in red if anything is held, unless it's paid.
 
 ### Paid invoices
 The statement leaves out paid invoices, and its first line counts and adds up only those listed. A

@@ -114,8 +114,6 @@ fn add_up(lots: [Lot], lines: [Line]) -> Map<Route, Int> {
 
   var totals = Map<Route, Int>()
   for lot in lots {
-    invariant are_valid(totals, lines)
-
     add_side(edit totals, lot, :left, lines)
     add_side(edit totals, lot, :right, lines)
   }

@@ -66,6 +66,7 @@ pub fn find_lots(papers: Paperwork) -> List<Lot> {
       if _rest.has(line.item) { units_through(lots, at) == 0 } else { accounts_for(lots, at, line) }
     }
 
+    // The items that are done meet the claims, and have no lot in common with those to come.
     invariant put_references_first(lots, papers.lines), displace_nothing(lots, papers.lines)
     invariant every lot in lots {
       not lot.chain.has_wrong_guess(papers.lines)
@@ -334,6 +335,8 @@ fn split_lots(lots: [Lot], side: Side, candidates: [Size], shares: [Share]) -> L
   for at, lot in lots {
     invariant 0 <= next <= shares.size,
       every done, share in shares { (done < next) == (share.demand < at) }
+
+    // The claims hold of the lots and the shares that are done.
     invariant every part in parts {
       part.units > 0 and is_part(part.chain, lots, side, candidates, shares)
     }
@@ -370,6 +373,7 @@ fn split_lots(lots: [Lot], side: Side, candidates: [Size], shares: [Share]) -> L
       next += 1
     }
 
+    // No later share is for this lot, so `rest` is all that it has left over.
     prove given_to(shares[next..], at) == 0
     if rest > 0 {
       parts.push(Lot { chain: lot.chain.with_partner(side, none), units: rest })

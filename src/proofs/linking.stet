@@ -70,6 +70,7 @@ proof fn one_end_is_all_solid(
     or placed(lots, facing, lines) == lines[partner].quantity
 
   if is_used_up(lots, side, :stated, partner, lines) {
+    // Then every unit of the partner is on a solid link.
     prove every lot in lots {
       placed_by(lot, facing, lines) == if lot.chain.has(partner) { lot.units } else { 0 }
     }
